@@ -1,0 +1,188 @@
+// Word patterns, such as "<digits>:<digits> am|pm". README.md gives their syntax.
+
+import unicode
+
+type Placeholder = digits | number | letters | text
+
+// A literal is case-folded. A placeholder takes one or more characters.
+type Part = literal(Char) | placeholder(Placeholder)
+
+// One way to spell one word.
+type Spelling = List<Part>
+
+// Each word has a list of alternative spellings.
+pub type Pattern { words: List<List<Spelling>> } where words.size > 0
+
+pub type Mistake =
+  | blank
+  | empty_alternative
+  | unknown_placeholder(Text)
+  | unclosed_placeholder
+  | unfinished_escape
+
+pub Mistake is Shown {
+  fn text(self) -> Text {
+    match self {
+      :blank => "it has no words"
+      :empty_alternative => "a | has nothing on one side"
+      :unknown_placeholder(name) => "<{name}> isn't one of <digits>, <number>, <letters> and <text>"
+      :unclosed_placeholder => "a < has no >"
+      :unfinished_escape => "a word ends in a backslash"
+    }
+  }
+}
+
+pub fn Pattern.new(source: Str) -> Pattern fails Mistake {
+  var words = List<List<Spelling>>()
+  for word in unicode.words(unicode.nfc(source)) { words.push(read_spellings(word.char_list())) }
+  if words.is_empty() { fail :blank }
+  Pattern { words }
+}
+
+fn read_spellings(chars: [Char]) -> List<Spelling> fails Mistake {
+  var spellings = List<Spelling>(), parts = List<Part>(), at = 0
+  while at < chars.size {
+    match chars[at] {
+      '|' => spellings.push(replace(edit parts, []))
+      '<' => {
+        size = chars[at..].find('>') else fail :unclosed_placeholder
+        name = text_of(chars[at + 1..at + size])
+        parts.push(:placeholder(Placeholder.from_name(name) else fail :unknown_placeholder(name)))
+        at += size
+      }
+      '\\' => {
+        at += 1
+        parts.push(:literal(unicode.fold_char(chars.get(at) else fail :unfinished_escape)))
+      }
+      else => parts.push(:literal(unicode.fold_char(chars[at])))
+    }
+
+    at += 1
+  }
+
+  spellings.push(parts)
+  if spellings.any(spelling => spelling.is_empty()) { fail :empty_alternative }
+  spellings
+}
+
+// A word of the line, ready to be matched. Its core is what's left without the punctuation that a
+// sentence puts around it, and is the only part that a placeholder can take.
+pub type Token { chars: List<Char>, core_start: Size, core_end: Size }
+  where core_start <= core_end <= chars.size
+
+pub fn Token.new(word: Str) -> Token {
+  chars = unicode.nfc(word).char_list()
+  core_start = chars.find_where(char => char is not '(' | '[' | '¿' | '¡') else 0
+  last =
+    chars.find_last_where(char => char is not '.' | ',' | ';' | ':' | '!' | '?' | '…' | ')' | ']')
+
+  // A word such as "!!" is all punctuation, so none of it is ignored.
+  if last is some(at) and core_start <= at {
+    Token { chars, core_start, core_end: at + 1 }
+  } else {
+    Token { chars, core_start: 0, core_end: chars.size }
+  }
+}
+
+// What a pattern matched: each word in lower case, and each placeholder's text in its own case.
+pub data Reading { words: List<Text> = [], captures: List<Text> = [] }
+
+// Matches the pattern against the first of the tokens. Punctuation is ignored only at the outer
+// edges, so that a match doesn't run from one clause into the next.
+pub fn Pattern.read(self, tokens: [Token]) -> Reading? {
+  if tokens.size < @words.size { return none }
+
+  var reading = Reading {}
+  for index, spellings in @words {
+    token = tokens[index]
+    edges = Edges {
+      latest_start: if index == 0 { token.core_start } else { 0 },
+      earliest_end: if index == @words.size - 1 { token.core_end } else { token.chars.size },
+    }
+
+    word = try token.read_any(spellings, edges)
+    reading.words += word.words
+    reading.captures += word.captures
+  }
+
+  reading
+}
+
+// How much of a token a spelling has to cover.
+data Edges { latest_start: Size, earliest_end: Size }
+
+fn Token.read_any(self, spellings: [Spelling], edges: Edges) -> Reading? {
+  for spelling in spellings {
+    if @read(spelling, edges) is some(reading) { return reading }
+  }
+
+  none
+}
+
+// Each placeholder takes as much as it can while the rest of the spelling still fits.
+fn Token.read(self, spelling: Spelling, edges: Edges) -> Reading? {
+  // Most words fail here, which saves building the table.
+  if not @fits_by(spelling[0], edges.latest_start) { return none }
+
+  can_finish = @finishing_table(spelling, edges.earliest_end)
+  start = try can_finish[0][..=edges.latest_start].find(true)
+  var captures = List<Text>(), at = start
+  for index, part in spelling {
+    part_start = at
+    at += 1
+    if part is :placeholder(_) {
+      while can_finish[index][at] { at += 1 }
+      captures.push(text_of(@chars[part_start..at]))
+    }
+  }
+
+  Reading { words: [unicode.lower(text_of(@chars[start..at]))], captures }
+}
+
+// Says at [index][at] whether the parts from `index` on match the characters from `at` on. Unlike
+// backtracking, this takes linear time on any word.
+fn Token.finishing_table(self, spelling: Spelling, earliest_end: Size) -> List<List<Bool>> {
+  var can_finish = List.filled(spelling.size, List.filled(@chars.size + 1, false))
+  can_finish.push(List.filled_by(@chars.size + 1, at => at >= earliest_end))
+  for index, part in reverse spelling {
+    for at in reverse 0..@chars.size {
+      can_go_on =
+        can_finish[index + 1][at + 1] or (part is :placeholder(_) and can_finish[index][at + 1])
+      can_finish[index][at] = can_go_on and @fits(part, at)
+    }
+  }
+
+  can_finish
+}
+
+fn Token.fits_by(self, part: Part, latest: Size) -> Bool {
+  for at, _ in @chars.first_items(latest + 1) {
+    if @fits(part, at) { return true }
+  }
+
+  false
+}
+
+fn Token.fits(self, part: Part, at: Size) -> Bool {
+  require at < @chars.size
+
+  char = @chars[at]
+  match part {
+    :literal(folded) => unicode.fold_char(char) == folded
+    :placeholder(_) if not (@core_start <= at < @core_end) => false
+    :placeholder(:digits) => @is_digit(at)
+    :placeholder(:number) =>
+      @is_digit(at) or (char is '.' | ',' and @is_digit(at - 1) and @is_digit(at + 1))
+    :placeholder(:letters) =>
+      unicode.is_letter(char) or unicode.category(char).label.starts_with("M")
+    :placeholder(:text) => true
+  }
+}
+
+fn Token.is_digit(self, at: Int) -> Bool { @chars.get(at) is some('0'..='9') }
+
+fn text_of(chars: [Char]) -> Text {
+  var text = ""
+  for char in chars { text.push_char(char) }
+  text
+}

@@ -1,0 +1,91 @@
+fn reading_of(source: Str, line: Str) -> Reading? {
+  Pattern.new(source).read(unicode.words(line).map(word => Token.new(word)))
+}
+
+fn captured(source: Str, line: Str) -> Text {
+  reading = reading_of(source, line) else return "no match"
+  reading.captures.join("|")
+}
+
+test captured {
+  "noon", "NOON today"                        => ""
+  "noon", "noonday"                           => "no match"
+  "noon", "afternoon"                         => "no match"
+  "next week", "next"                         => "no match"
+  "MAÑANA", "man\u{303}ana"                   => ""
+  "#<text>", "#Work"                          => "Work"
+  "#<text>", "#"                              => "no match"
+  "<digits>:<digits> am|pm", "9:05 PM"        => "9|05"
+  "<digits>am|<digits>pm", "7pm"              => "7"
+  "<digits>", "1.5"                           => "no match"
+  "$<number>", "$1,234.50."                   => "1,234.50"
+  "<number>", "1..2"                          => "no match"
+  "<number>", ".5"                            => "no match"
+  "<letters>", "हिंदी"                         => "हिंदी"
+  "<letters>", "r2d2"                         => "no match"
+  "<letters>s", "Tuesdays"                    => "Tuesday"
+  "<text>-<text>", "a-b-c"                    => "a-b|c"
+  `\<<digits>\|\\`, `<3|\`                    => "3"
+  "#<text>", "(#work),"                       => "work"
+  "<digits> p.m.", "5 p.m.,"                  => "5"
+  "<letters> <digits>", "May, 5"              => "no match"
+  "<letters> <digits>", "May (5)"             => "no match"
+  "<letters> <digits>, <digits>", "May 5, 27" => "May|5|27"
+  "!", "!!"                                   => "no match"
+  "!!", "!!"                                  => ""
+}
+
+test "the words are in lower case, without the punctuation around the match" {
+  expect reading_of("next <letters>", "(Next Friday),")?.words == ["next", "friday"]
+}
+
+test "a mistake in a pattern is named" {
+  expect Pattern.new(" ") fails :blank
+  expect Pattern.new(each("a|", "|a", "a | b")) fails :empty_alternative
+  expect Pattern.new("<digit>") fails :unknown_placeholder("digit")
+  expect Pattern.new("<digits") fails :unclosed_placeholder
+  expect Pattern.new(`a\ b`) fails :unfinished_escape
+}
+
+test "a long word that almost matches doesn't make the matcher backtrack" {
+  expect captured("<text>-<text>-<text>-<text>x", "-".repeat(20_000)) == "no match"
+}
+
+type Piece = a | one | digits | letters | text
+type Pieces = List<Piece> where 1 <= it.size <= 4
+type Key = a | one | dash
+type Keys = List<Key> where 1 <= it.size <= 7
+
+test "a word is read as plain backtracking reads it" (pieces: Pieces, keys: Keys) {
+  source = pieces
+    .map(piece => match piece {
+      :a => "a"
+      :one => "1"
+      :digits | :letters | :text => "<{piece.name}>"
+    })
+    .join("")
+  word = keys.map(key => ["a", "1", "-"][Int(key)]).join("")
+  expect reading_of(source, word)?.captures == backtrack(pieces, word)
+}
+
+fn backtrack(pieces: [Piece], word: Str) -> List<Text>? {
+  piece = pieces.first() else return if word.is_empty() { some(List<Text>()) } else { none }
+  for size in reverse 1..word.size + 1 {
+    taken = word[..size]
+    does_fit = match piece {
+      :a => taken == "a"
+      :one => taken == "1"
+      :digits => taken == "1".repeat(size)
+      :letters => taken == "a".repeat(size)
+      :text => true
+    }
+
+    if does_fit and backtrack(pieces[1..], word[size..]) is some(rest) {
+      var captures = List<Text>()
+      if piece is not :a | :one { captures.push(taken) }
+      return captures + rest
+    }
+  }
+
+  none
+}
