@@ -1,0 +1,76 @@
+// What an application declares about a field, and finding that field's matches in a line.
+
+import ./pattern { Mistake, Pattern, Token }
+import ./span { Span }
+import ./words { Word }
+
+pub data Field<Value> {
+  name: Text,
+  // Such as "noon", "#<text>" or "<digits>:<digits> am|pm". README.md gives the syntax.
+  patterns: List<Text>,
+  // What each match is worth.
+  score: u32,
+  // Gives a phrase's value, or none to refuse it, as a time field would refuse "25:00".
+  convert: fn(Phrase) -> Value?,
+  // Whether a line can have several, like tags. If not, the field is single-valued.
+  can_repeat: Bool = false,
+}
+
+// The words that one of a field's patterns matched.
+pub data Phrase {
+  // The pattern's index in the field's `patterns`.
+  pattern: Size,
+  // In lower case, and without the punctuation around the match.
+  words: List<Text>,
+  // What each placeholder took, in the case that it was typed in.
+  captures: List<Text>,
+}
+
+// A field's value, and the whole words that it came from.
+pub data Match<Value> { field: Text, value: Value, span: Span, score: Int }
+  where span.start < span.end
+
+// A mistake in the declarations. Each case begins with the field's name.
+pub type FieldError = duplicate_name(Text) | no_patterns(Text) | bad_pattern(Text, Text, Mistake)
+
+pub FieldError is Shown {
+  fn text(self) -> Text {
+    match self {
+      :duplicate_name(name) => "two fields are named {name}"
+      :no_patterns(name) => "the field {name} has no patterns"
+      :bad_pattern(name, source, mistake) => "the field {name} can't use \"{source}\": {mistake}"
+    }
+  }
+}
+
+// A field whose patterns have been compiled.
+pub type Matcher<Value: Owned> { pub readonly field: Field<Value>, patterns: List<Pattern> }
+
+pub fn Matcher.new(take field: Field<Value>) -> Matcher<Value> fails FieldError {
+  if field.patterns.is_empty() { fail :no_patterns(field.name) }
+  patterns = compile(field.name, field.patterns)
+  Matcher { field, patterns }
+}
+
+fn compile(name: Str, sources: [Text]) -> List<Pattern> fails FieldError {
+  sources.map(source => Pattern.new(source) catch mistake {
+    fail FieldError.bad_pattern(name, source, mistake)
+  })
+}
+
+// Returns the matches that begin at the first word. There's a token for each word.
+pub fn Matcher.matches_at_start(self, words: [Word], tokens: [Token]) -> List<Match<Value>> {
+  var matches = List<Match<Value>>()
+  for index, pattern in @patterns {
+    reading = pattern.read(tokens) else continue
+    taken = words[..reading.words.size]
+    if taken.any(word => word.is_quoted) { continue }
+
+    phrase = Phrase { pattern: index, words: reading.words, captures: reading.captures }
+    value = @field.convert(phrase) else continue
+    span = Span { start: taken[0].span.start, end: taken[taken.size - 1].span.end }
+    matches.push(Match { field: @field.name, value, span, score: @field.score })
+  }
+
+  matches
+}
