@@ -12,6 +12,11 @@ pub data Field<Value> {
   score: u32,
   // Gives a phrase's value, or none to refuse it, as a time field would refuse "25:00".
   convert: fn(Phrase) -> Value?,
+  // Patterns for words that may come just before a match, such as "at" or "due on". A cue becomes
+  // part of the match, and adds `cue_score` to it.
+  cues: List<Text> = [],
+  cue_score: u32 = 1,
+  needs_cue: Bool = false,
   // Whether a line can have several, like tags. If not, the field is single-valued.
   can_repeat: Bool = false,
 }
@@ -20,7 +25,9 @@ pub data Field<Value> {
 pub data Phrase {
   // The pattern's index in the field's `patterns`.
   pattern: Size,
-  // In lower case, and without the punctuation around the match.
+  // The cue's words in lower case. It's empty if the match has no cue.
+  cue: List<Text>,
+  // The words after the cue, in lower case and without the punctuation around the match.
   words: List<Text>,
   // What each placeholder took, in the case that it was typed in.
   captures: List<Text>,
@@ -31,25 +38,36 @@ pub data Match<Value> { field: Text, value: Value, span: Span, score: Int }
   where span.start < span.end
 
 // A mistake in the declarations. Each case begins with the field's name.
-pub type FieldError = duplicate_name(Text) | no_patterns(Text) | bad_pattern(Text, Text, Mistake)
+pub type FieldError =
+  | duplicate_name(Text)
+  | no_patterns(Text)
+  | no_cues(Text)
+  | bad_pattern(Text, Text, Mistake)
 
 pub FieldError is Shown {
   fn text(self) -> Text {
     match self {
       :duplicate_name(name) => "two fields are named {name}"
       :no_patterns(name) => "the field {name} has no patterns"
+      :no_cues(name) => "the field {name} needs a cue, but has none"
       :bad_pattern(name, source, mistake) => "the field {name} can't use \"{source}\": {mistake}"
     }
   }
 }
 
 // A field whose patterns have been compiled.
-pub type Matcher<Value: Owned> { pub readonly field: Field<Value>, patterns: List<Pattern> }
+pub type Matcher<Value: Owned> {
+  pub readonly field: Field<Value>,
+  patterns: List<Pattern>,
+  cues: List<Pattern>,
+}
 
 pub fn Matcher.new(take field: Field<Value>) -> Matcher<Value> fails FieldError {
   if field.patterns.is_empty() { fail :no_patterns(field.name) }
+  if field.needs_cue and field.cues.is_empty() { fail :no_cues(field.name) }
   patterns = compile(field.name, field.patterns)
-  Matcher { field, patterns }
+  cues = compile(field.name, field.cues)
+  Matcher { field, patterns, cues }
 }
 
 fn compile(name: Str, sources: [Text]) -> List<Pattern> fails FieldError {
@@ -58,18 +76,32 @@ fn compile(name: Str, sources: [Text]) -> List<Pattern> fails FieldError {
   })
 }
 
-// Returns the matches that begin at the first word. There's a token for each word.
+// Returns the matches that begin at the first word, with or without a cue. There's a token for each
+// word.
 pub fn Matcher.matches_at_start(self, words: [Word], tokens: [Token]) -> List<Match<Value>> {
   var matches = List<Match<Value>>()
+  for cue in @cues {
+    reading = cue.read(tokens, is_followed: true) else continue
+    matches.append(@matches_after(reading.words, words, tokens))
+  }
+
+  if not @field.needs_cue { matches.append(@matches_after([], words, tokens)) }
+  matches
+}
+
+// `cue` has the words of the cue that the line begins with, and is empty if there isn't one.
+fn Matcher.matches_after(self, cue: [Text], words: [Word], tokens: [Token]) -> List<Match<Value>> {
+  score = Int(@field.score) + if cue.is_empty() { 0 } else { Int(@field.cue_score) }
+  var matches = List<Match<Value>>()
   for index, pattern in @patterns {
-    reading = pattern.read(tokens) else continue
-    taken = words[..reading.words.size]
+    reading = pattern.read(tokens[cue.size..]) else continue
+    taken = words[..cue.size + reading.words.size]
     if taken.any(word => word.is_quoted) { continue }
 
-    phrase = Phrase { pattern: index, words: reading.words, captures: reading.captures }
+    phrase = Phrase { pattern: index, cue, words: reading.words, captures: reading.captures }
     value = @field.convert(phrase) else continue
     span = Span { start: taken[0].span.start, end: taken[taken.size - 1].span.end }
-    matches.push(Match { field: @field.name, value, span, score: @field.score })
+    matches.push(Match { field: @field.name, value, span, score })
   }
 
   matches

@@ -88,16 +88,18 @@ pub fn Token.new(word: Str) -> Token {
 pub data Reading { words: List<Text> = [], captures: List<Text> = [] }
 
 // Matches the pattern against the first of the tokens. Punctuation is ignored only at the outer
-// edges, so that a match doesn't run from one clause into the next.
-pub fn Pattern.read(self, tokens: [Token]) -> Reading? {
+// edges, so that a match doesn't run from one clause into the next. A cue `is_followed` by the
+// rest of its match, so its end isn't an outer edge.
+pub fn Pattern.read(self, tokens: [Token], is_followed: Bool = false) -> Reading? {
   if tokens.size < @words.size { return none }
 
   var reading = Reading {}
   for index, spellings in @words {
     token = tokens[index]
+    is_last = index == @words.size - 1 and not is_followed
     edges = Edges {
       latest_start: if index == 0 { token.core_start } else { 0 },
-      earliest_end: if index == @words.size - 1 { token.core_end } else { token.chars.size },
+      earliest_end: if is_last { token.core_end } else { token.chars.size },
     }
 
     word = try token.read_any(spellings, edges)

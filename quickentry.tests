@@ -1,4 +1,4 @@
-type Detail = amount(Int) | hour(Int) | tag(Text)
+type Detail = amount(Int) | hour(Int) | tag(Text) | guest(Text)
 
 fn read_amount(phrase: Phrase) -> Detail? { :amount(try phrase.captures[0].to_int()) }
 
@@ -11,6 +11,8 @@ fn read_hour(phrase: Phrase) -> Detail? {
 
 fn read_tag(phrase: Phrase) -> Detail? { :tag(phrase.captures[0]) }
 
+fn read_guest(phrase: Phrase) -> Detail? { :guest(phrase.captures[0]) }
+
 fn expenses() -> Parser<Detail> {
   Parser<Detail>.new([
     Field { name: "amount", patterns: ["<digits>"], score: 2, convert: read_amount },
@@ -19,8 +21,17 @@ fn expenses() -> Parser<Detail> {
       patterns: ["noon", "<digits>", "<digits> am|pm"],
       score: 3,
       convert: read_hour,
+      cues: ["at", "starting at", "time:"],
     },
     Field { name: "tag", patterns: ["#<text>"], score: 1, convert: read_tag, can_repeat: true },
+    Field {
+      name: "guest",
+      patterns: ["<letters>"],
+      score: 1,
+      convert: read_guest,
+      cues: ["hosting"],
+      needs_cue: true,
+    },
   ])
 }
 
@@ -61,10 +72,52 @@ test outline {
   "99999999999999999999 ok" => "99999999999999999999 ok"
 }
 
+test "a cue is claimed with its match, and settles which field gets a word" {
+  expect outline("lunch with Sam 12 at noon #work")
+    == "lunch with Sam [amount: 12] [hour: at noon] [tag: #work]"
+  expect outline("lunch 12 AT 13") == "lunch [amount: 12] [hour: AT 13]"
+  expect outline("lunch at 12 13") == "lunch [hour: at 12] [amount: 13]"
+  expect outline("lunch starting at 1 pm") == "lunch [hour: starting at 1 pm]"
+  expect outline("lunch time: 1") == "lunch [hour: time: 1]"
+}
+
+test "a cue stays in the title unless its match comes straight after it" {
+  expect outline("eat at Joe's noon") == "eat at Joe's [hour: noon]"
+  expect outline("where it's at, noon") == "where it's at, [hour: noon]"
+  expect outline(`eat "at" noon at`) == `eat "at" at [hour: noon]`
+  expect outline(`eat at "noon"`) == `eat at "noon"`
+}
+
+test "a field that needs a cue matches nothing without one" {
+  expect outline("dinner hosting Sam") == "dinner [guest: hosting Sam]"
+  expect outline("dinner Sam") == "dinner Sam"
+}
+
+fn keep_phrase(phrase: Phrase) -> Phrase? { phrase }
+
+test "a converter is told the pattern, the cue, the words and the captures" {
+  due = Field {
+    name: "due",
+    patterns: ["today", "next <letters>"],
+    score: 5,
+    convert: keep_phrase,
+    cues: ["due on|by"],
+    cue_score: 2,
+  }
+
+  [found] =
+    Parser<Phrase>.new([due]).parse("pay (Due BY Next Friday).").matches else panic("one match")
+  expect found.value
+    == Phrase { pattern: 1, cue: ["due", "by"], words: ["next", "friday"], captures: ["Friday"] }
+  expect found.score == 7
+}
+
 test "mistakes in the declarations are refused" {
   tag = Field { name: "tag", patterns: ["#<text>"], score: 1, convert: read_tag }
   expect Parser<Detail>.new([tag, tag]) fails :duplicate_name("tag")
   expect Parser<Detail>.new([Field { ..tag, patterns: [] }]) fails :no_patterns("tag")
+  expect Parser<Detail>.new([Field { ..tag, needs_cue: true }]) fails :no_cues("tag")
+  expect Parser<Detail>.new([Field { ..tag, cues: [""] }]) fails :bad_pattern("tag", "", :blank)
 
   _ = Parser<Detail>.new([Field { ..tag, patterns: ["#<text"] }]) catch error {
     expect "{error}" == `the field tag can't use "#<text": a < has no >`
