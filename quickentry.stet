@@ -37,9 +37,13 @@ pub fn Parser.new(take fields: List<Field<Value>>) -> Parser<Value> fails FieldE
 
 // Picks the highest-scoring set of matches that don't overlap, with at most one for each
 // single-valued field. Any line is accepted.
-pub fn Parser.parse<Value: Copy + Owned>(self, line: Str) -> Entry<Value> {
+//
+// To dismiss a match, parse again with its span in `dismissed`. No field gets a word that overlaps
+// one of those spans, though the same text may still match elsewhere in the line.
+pub fn Parser.parse<Value: Copy + Owned>(self, line: Str, dismissed: [Span] = []) -> Entry<Value> {
   line_words = words.split(line)
-  found = @find_matches(line_words)
+  found =
+    @find_matches(line_words).filter(each => not dismissed.any(text => text.overlaps(each.span)))
   chosen = selection.choose(found.map(each => @as_candidate(each)))
   matches = chosen.map(index => found[index])
   Entry { title: title_of(line_words, matches.map(each => each.span)), matches }

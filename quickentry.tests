@@ -36,8 +36,8 @@ fn expenses() -> Parser<Detail> {
 }
 
 // Gives the title, and then each field with the words that it claimed.
-fn outline(line: Str) -> Text {
-  entry = expenses().parse(line)
+fn outline(line: Str, dismissed: [Span] = []) -> Text {
+  entry = expenses().parse(line, dismissed)
   claimed = entry.matches.map(each => " [{each.field}: {line[each.span.start..each.span.end]}]")
   entry.title + claimed.join("")
 }
@@ -110,6 +110,31 @@ test "a converter is told the pattern, the cue, the words and the captures" {
   expect found.value
     == Phrase { pattern: 1, cue: ["due", "by"], words: ["next", "friday"], captures: ["Friday"] }
   expect found.score == 7
+}
+
+test "no field gets a dismissed match's words" {
+  spans = expenses().parse("lunch at 12").matches.map(each => each.span)
+  expect outline("lunch at 12", spans) == "lunch at 12"
+}
+
+test "a dismissed field can be filled from other words, even the same ones" {
+  expect outline("high noon noon", [Span { start: 5, end: 9 }]) == "high noon [hour: noon]"
+}
+
+test "dismissing part of a word keeps all of it, and the rest of the match may still count" {
+  expect outline("eat at noon", [Span { start: 5, end: 6 }]) == "eat at [hour: noon]"
+}
+
+test "dismissals may be unsorted, repeated, empty, inside a character or past the end" {
+  first = Span { start: 2, end: 3 }
+  spans = [
+    Span { start: 7, end: 900 },
+    first,
+    Span { start: 5, end: 5 },
+    first,
+    Span { start: 50, end: 60 },
+  ]
+  expect outline("#é #b #c #d", spans) == "#é #c #d [tag: #b]"
 }
 
 test "mistakes in the declarations are refused" {
