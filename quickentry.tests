@@ -137,6 +137,14 @@ test "dismissals may be unsorted, repeated, empty, inside a character or past th
   expect outline("#é #b #c #d", spans) == "#é #c #d [tag: #b]"
 }
 
+test "a dismissal follows its text as the user types" {
+  dismissed = [Span { start: 5, end: 9 }]
+  expect outline("high noon", dismissed) == "high noon"
+  moved =
+    dismissed.filter_map(each => each.after_edit(Span { start: 0, end: 0 }, "#film see ".size))
+  expect outline("#film see high noon", moved) == "see high noon [tag: #film]"
+}
+
 test "mistakes in the declarations are refused" {
   tag = Field { name: "tag", patterns: ["#<text>"], score: 1, convert: read_tag }
   expect Parser<Detail>.new([tag, tag]) fails :duplicate_name("tag")
