@@ -1,0 +1,118 @@
+// A quick entry box for a planner. It prints the fields of the line that it's given:
+//
+//     demo 'lunch with Sam 12 at noon #work'
+//     demo 'watch high noon on friday' --dismiss time
+
+import quickentry { Entry, Field, Parser, Phrase }
+import time { Date, TimeOfDay }
+
+type Money = Decimal(2)
+type Detail = day(Date) | time(TimeOfDay) | amount(Money) | tag(Text)
+
+const weekdays: List<Text> = [
+  "monday", "tuesday", "wednesday", "thursday", "friday", "saturday", "sunday",
+]
+
+fn planner(today: Date) -> Parser<Detail> {
+  Parser<Detail>.new([
+    Field {
+      name: "day",
+      patterns: ["today|tomorrow", weekdays.join("|"), "in <digits> day|days"],
+      cues: ["on", "by", "due"],
+      score: 4,
+      convert: read_day(_, today),
+    },
+    Field {
+      name: "time",
+      patterns: [
+        "noon",
+        "<digits>|<digits>:<digits>",
+        "<digits>|<digits>:<digits> am|pm",
+        "<digits>am|<digits>pm|<digits>:<digits>am|<digits>:<digits>pm",
+      ],
+      cues: ["at"],
+      score: 3,
+      convert: read_time,
+    },
+    Field {
+      name: "amount",
+      patterns: ["$<number>", "<number>"],
+      cues: ["for"],
+      score: 2,
+      convert: read_amount,
+    },
+    Field { name: "tag", patterns: ["#<text>"], score: 1, convert: read_tag, can_repeat: true },
+  ])
+}
+
+// A weekday means the next one after today.
+fn read_day(phrase: Phrase, today: Date) -> Detail? {
+  days_ahead = match phrase.words[0] {
+    "today" => 0
+    "tomorrow" => 1
+    "in" => try phrase.captures[0].to_int()
+    else => ((try weekdays.find(phrase.words[0])) - today.weekday()).floor_mod(7) + 1
+  }
+
+  :day(try today.plus_days(days_ahead))
+}
+
+fn read_time(phrase: Phrase) -> Detail? {
+  if phrase.words == ["noon"] { return :time(try TimeOfDay.of(12, 0, 0)) }
+
+  hour = try phrase.captures[0].to_int()
+  minute = if phrase.captures is [_, minutes] { try minutes.to_int() } else { 0 }
+  is_pm = phrase.words.any(word => word.ends_with("pm"))
+  if is_pm or phrase.words.any(word => word.ends_with("am")) {
+    if not (1 <= hour <= 12) { return none }
+    return :time(try TimeOfDay.of(hour % 12 + if is_pm { 12 } else { 0 }, minute, 0))
+  }
+
+  // "12" is only a time in "at 12".
+  if phrase.captures.size == 1 and phrase.cue.is_empty() { return none }
+  :time(try TimeOfDay.of(hour, minute, 0))
+}
+
+fn read_amount(phrase: Phrase) -> Detail? { :amount(try Money.read(phrase.captures[0])) }
+
+fn read_tag(phrase: Phrase) -> Detail? { :tag(phrase.captures[0]) }
+
+fn describe(entry: Entry<Detail>, line: Str) -> Text {
+  var lines: List<Text> = ["title   {entry.title}"]
+  for found in entry.matches {
+    value = match found.value {
+      :day(date) => "{date}"
+      :time(clock) => "{clock.hour}:{clock.minute.zero_pad(2)}"
+      :amount(money) => "{money}"
+      :tag(name) => name
+    }
+
+    lines.push(
+      "{found.field.pad_end(7)} {value.pad_end(10)} <- {line[found.span.start..found.span.end]}"
+    )
+  }
+
+  lines.join("\n")
+}
+
+// Does what a box would do if the user clicked on that field's matches to dismiss them.
+fn report(line: Str, dismissed_field: Str?, today: Date) -> Text {
+  parser = planner(today)
+  clicked = parser.parse(line).matches
+    .filter(found => dismissed_field is some(name) and found.field == name)
+  describe(parser.parse(line, clicked.map(found => found.span)), line)
+}
+
+fn main() -> u8 {
+  today = time.date(Clock.now())
+  match Env.args().map(argument => argument.utf8_lossy()) {
+    [line] => Console.print(report(line, none, today))
+    [line, "--dismiss", field] => Console.print(report(line, field, today))
+    else => {
+      Log.line("usage: demo LINE [--dismiss FIELD]")
+      return 2
+    }
+  }
+
+  0
+}
