@@ -98,7 +98,13 @@ fn Matcher.matches_after(self, cue: [Text], words: [Word], tokens: [Token]) -> L
     taken = words[..cue.size + reading.words.size]
     if taken.any(word => word.is_quoted) { continue }
 
-    phrase = Phrase { pattern: index, cue, words: reading.words, captures: reading.captures }
+    phrase = Phrase {
+      pattern: index,
+      cue: copy cue,
+      words: reading.words,
+      captures: reading.captures,
+    }
+
     value = @field.convert(phrase) else continue
     span = Span { start: taken[0].span.start, end: taken[taken.size - 1].span.end }
     matches.push(Match { field: @field.name, value, span, score })

@@ -1,0 +1,49 @@
+// Parses lines far larger than anyone would type, and checks each answer's size.
+
+import quickentry { Field, Parser, Phrase }
+
+fn first_capture(phrase: Phrase) -> Text? { phrase.captures[0] }
+
+// Single-valued fields that all want the same words, which is the worst case for the search.
+fn rivals(count: Size) -> Parser<Text> {
+  Parser<Text>.new(List.filled_by(count, index => {
+    Field { name: "{index}", patterns: ["<number>"], score: 1, convert: first_capture }
+  }))
+}
+
+// Single-valued fields that each have a prefix of their own, and a repeatable tag.
+fn labeled(count: Size) -> Parser<Text> {
+  var fields = List.filled_by(count, index => {
+    Field { name: "{index}", patterns: ["f{index}:<text>"], score: 2, convert: first_capture }
+  })
+
+  fields.push(Field {
+    name: "tag",
+    patterns: ["#<text>"],
+    score: 1,
+    convert: first_capture,
+    can_repeat: true,
+  })
+
+  Parser<Text>.new(fields)
+}
+
+fn labels(count: Size) -> Text { List.filled_by(count, index => "f{index}:x ").join("") }
+
+fn run(case: Str, parser: Parser<Text>, line: Str, match_count: Size) {
+  started = Clock.monotonic()
+  found = parser.parse(line).matches.size
+  Console.print("{case}: {line.size} bytes in {Clock.monotonic() - started}")
+  if found != match_count { panic("{case}: {found} matches, and not {match_count}") }
+}
+
+fn main() {
+  run("an everyday line", labeled(4), "lunch with Sam {labels(3)} #work", 4)
+  run("pasted text", labeled(5), "some words and a #tag {labels(5)}".repeat(20_000), 20_005)
+  run("one long word", labeled(5), "#".repeat(1_000_000), 1)
+  run("nested quotes", labeled(5), "“#a ".repeat(200_000), 0)
+  run("200 fields, once each", labeled(200), labels(200), 200)
+  run("16 fields, twice each", labeled(16), labels(16).repeat(2), 16)
+  run("5 rivals for 10,000 numbers", rivals(5), "1 ".repeat(10_000), 5)
+  run("12 rivals for 20 numbers", rivals(12), "1 ".repeat(20), 12)
+}
