@@ -23,12 +23,34 @@ type Outlook = List<Map<List<Size>, Int>>
 // Returns the indexes of the chosen candidates, in order. The candidates have to be sorted by where
 // they start. Of two sets with the same score, the one with the earlier candidate wins.
 pub fn choose(candidates: [Candidate]) -> List<Size> {
+  proved require is_in_order(candidates)
+  claim is_compatible(candidates, result)
+  claim every other: List<Size> {
+    if is_compatible(candidates, other) { total(candidates, other) <= total(candidates, result) }
+  }
+
   search = Search.new(candidates)
   var outlook = search.reachable_positions()
   search.score_positions(edit outlook)
 
   var chosen = List<Size>(), position = search.start()
   while position.next < candidates.size {
+    invariant position.next <= candidates.size
+    invariant is_compatible(candidates, chosen)
+    invariant every pick in chosen { pick < position.next }
+    invariant every pick in chosen {
+      every later in position.next..candidates.size {
+        candidates[pick].span.end <= candidates[later].span.start
+      }
+    }
+
+    invariant every pick in chosen {
+      if candidates[pick].single_field is some(field) { not position.open.has(field) }
+    }
+
+    invariant total(candidates, chosen) + search.best(position) == search.best(search.start())
+    decreases candidates.size - position.next
+
     if search.score_by_taking(outlook, position) == score_at(outlook, position) {
       chosen.push(position.next)
       position = search.after_taking(position)
@@ -37,12 +59,26 @@ pub fn choose(candidates: [Candidate]) -> List<Size> {
     }
   }
 
+  prove every other: List<Size> {
+    if is_compatible(candidates, other) { total(candidates, other) <= search.best(search.start()) }
+  } by {
+    best_is_unbeaten(search, search.start(), other)
+  }
+
   chosen
 }
 
 fn Search.new(candidates: [Candidate]) -> Search {
+  claim result.candidates == candidates and result.knows_every_chance()
+
   var last_chance = Map<Size, Size>()
   for index, candidate in candidates {
+    invariant every earlier in 0..index {
+      if candidates[earlier].single_field is some(field) {
+        last_chance.get(field) is some(last) and last >= earlier
+      }
+    }
+
     if candidate.single_field is some(field) { last_chance[field] = index }
   }
 
@@ -61,6 +97,16 @@ fn Search.after_skipping(self, position: Position) -> Position {
 }
 
 fn Search.after_taking(self, position: Position) -> Position {
+  require position.next < @candidates.size
+  claim position.next < result.next <= @candidates.size
+  claim every passed in position.next + 1..result.next {
+    @candidates[passed].span.start < @candidates[position.next].span.end
+  }
+
+  claim result.next == @candidates.size
+    or @candidates[result.next].span.start >= @candidates[position.next].span.end
+  claim result == @moved_to(result.next, position.open, @candidates[position.next].single_field)
+
   taken = @candidates[position.next]
   var next = position.next + 1
   while next < @candidates.size and @candidates[next].span.start < taken.span.end { next += 1 }
@@ -79,6 +125,9 @@ fn Search.has_chance(self, field: Size, next: Size) -> Bool {
 
 // Lists each position that some series of choices leads to, with a score of 0.
 fn Search.reachable_positions(self) -> Outlook {
+  claim result.size == @candidates.size + 1
+  claim every _, score in result[@candidates.size] { score == 0 }
+
   var outlook = List.filled(@candidates.size + 1, Map<List<Size>, Int>())
   add_position(edit outlook, @start())
   for next in 0..@candidates.size {
@@ -97,9 +146,16 @@ fn add_position(edit outlook: Outlook, position: Position) {
 }
 
 fn Search.score_positions(self, edit outlook: Outlook) {
+  proved require @is_scored_from(outlook, @candidates.size)
+  claim @is_scored_from(outlook, 0)
+
   for next in reverse 0..@candidates.size {
+    invariant @is_scored_from(outlook, next)
+
     var scores = Map<List<Size>, Int>()
     for open, _ in outlook[next] {
+      invariant every done, score in scores { score == @best(Position { next, open: done }) }
+
       position = Position { next, open }
       by_skipping = score_at(outlook, @after_skipping(position))
       scores[open] = max(by_skipping, @score_by_taking(outlook, position) else by_skipping)
@@ -117,4 +173,72 @@ fn Search.score_by_taking(self, outlook: Outlook, position: Position) -> Int? {
 
 fn score_at(outlook: Outlook, position: Position) -> Int {
   outlook[position.next].get(position.open) else panic("every reachable position is listed")
+}
+
+// The claims above are written in terms of these definitions.
+
+pub spec fn is_in_order(candidates: [Candidate]) -> Bool {
+  every j in 0..candidates.size {
+    every i in 0..j { candidates[i].span.start <= candidates[j].span.start }
+  }
+}
+
+// Whether the picks, listed from left to right, don't overlap or fill a single-valued field twice.
+pub spec fn is_compatible(candidates: [Candidate], picks: [Size]) -> Bool {
+  (every pick in picks { pick < candidates.size }) and every j in 0..picks.size {
+    every i in 0..j { can_precede(candidates[picks[i]], candidates[picks[j]]) }
+  }
+}
+
+spec fn can_precede(first: Candidate, second: Candidate) -> Bool {
+  first.span.end <= second.span.start
+    and (first.single_field is none or first.single_field != second.single_field)
+}
+
+pub spec fn total(candidates: [Candidate], picks: [Size]) -> Int {
+  picks.sum(pick => if pick < candidates.size { candidates[pick].score } else { 0 })
+}
+
+spec fn Search.knows_every_chance(self) -> Bool {
+  every index, candidate in @candidates {
+    if candidate.single_field is some(field) { @has_chance(field, index) }
+  }
+}
+
+// The most that can still be earned from a position.
+spec fn Search.best(self, position: Position) -> Int {
+  decreases @candidates.size - position.next
+
+  if position.next >= @candidates.size { return 0 }
+  by_skipping = @best(@after_skipping(position))
+  if not @can_take(position) { return by_skipping }
+  max(by_skipping, @candidates[position.next].score + @best(@after_taking(position)))
+}
+
+spec fn Search.is_scored_from(self, outlook: Outlook, first: Size) -> Bool {
+  outlook.size == @candidates.size + 1 and every next in first..outlook.size {
+    every open, score in outlook[next] { score == @best(Position { next, open }) }
+  }
+}
+
+spec fn Search.allows(self, position: Position, picks: [Size]) -> Bool {
+  every pick in picks {
+    position.next <= pick < @candidates.size
+      and if @candidates[pick].single_field is some(field) { position.open.has(field) }
+  }
+}
+
+// No compatible set beats the search, since at each candidate it either takes it or skips it.
+proof fn best_is_unbeaten(search: Search, position: Position, picks: [Size]) {
+  require is_in_order(search.candidates), search.knows_every_chance()
+  require is_compatible(search.candidates, picks), search.allows(position, picks)
+  claim total(search.candidates, picks) <= search.best(position)
+  decreases search.candidates.size - position.next
+
+  if position.next >= search.candidates.size { return }
+  if picks.size > 0 and picks[0] == position.next {
+    best_is_unbeaten(search, search.after_taking(position), picks[1..])
+  } else {
+    best_is_unbeaten(search, search.after_skipping(position), picks)
+  }
 }
