@@ -2,7 +2,7 @@
 
 import ./pattern { Mistake, Pattern, Token }
 import ./span { Span }
-import ./words { Word }
+import ./words { Word, are_in_order, is_claimable, unquoted_span }
 
 pub data Field<Value> {
   name: Text,
@@ -76,28 +76,38 @@ fn compile(name: Str, sources: [Text]) -> List<Pattern> fails FieldError {
   })
 }
 
-// Returns the matches that begin at the first word, with or without a cue. There's a token for each
-// word.
-pub fn Matcher.matches_at_start(self, words: [Word], tokens: [Token]) -> List<Match<Value>> {
+// Returns the matches that begin at the word at `first`, with or without a cue. There's a token for
+// each word.
+pub fn Matcher.matches_at(self, first: Size, words: [Word], tokens: [Token]) -> List<Match<Value>> {
+  proved require are_in_order(words)
+  claim every found in result { is_claimable(found.span, words) }
+
   var matches = List<Match<Value>>()
   for cue in @cues {
-    reading = cue.read(tokens, is_followed: true) else continue
-    matches.append(@matches_after(reading.words, words, tokens))
+    reading = cue.read(tokens[first..], is_followed: true) else continue
+    matches.append(@matches_after(reading.words, first, words, tokens))
   }
 
-  if not @field.needs_cue { matches.append(@matches_after([], words, tokens)) }
+  if not @field.needs_cue { matches.append(@matches_after([], first, words, tokens)) }
   matches
 }
 
-// `cue` has the words of the cue that the line begins with, and is empty if there isn't one.
-fn Matcher.matches_after(self, cue: [Text], words: [Word], tokens: [Token]) -> List<Match<Value>> {
+// `cue` has the words of the cue at `first`, and is empty if there isn't one.
+fn Matcher.matches_after(
+  self,
+  cue: [Text],
+  first: Size,
+  words: [Word],
+  tokens: [Token],
+) -> List<Match<Value>> {
+  proved require are_in_order(words)
+  claim every found in result { is_claimable(found.span, words) }
+
   score = Int(@field.score) + if cue.is_empty() { 0 } else { Int(@field.cue_score) }
   var matches = List<Match<Value>>()
   for index, pattern in @patterns {
-    reading = pattern.read(tokens[cue.size..]) else continue
-    taken = words[..cue.size + reading.words.size]
-    if taken.any(word => word.is_quoted) { continue }
-
+    reading = pattern.read(tokens[first + cue.size..]) else continue
+    span = unquoted_span(words, first, first + cue.size + reading.words.size) else continue
     phrase = Phrase {
       pattern: index,
       cue: copy cue,
@@ -106,7 +116,6 @@ fn Matcher.matches_after(self, cue: [Text], words: [Word], tokens: [Token]) -> L
     }
 
     value = @field.convert(phrase) else continue
-    span = Span { start: taken[0].span.start, end: taken[taken.size - 1].span.end }
     matches.push(Match { field: @field.name, value, span, score })
   }
 

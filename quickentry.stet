@@ -41,27 +41,86 @@ pub fn Parser.new(take fields: List<Field<Value>>) -> Parser<Value> fails FieldE
 // To dismiss a match, parse again with its span in `dismissed`. No field gets a word that overlaps
 // one of those spans, though the same text may still match elsewhere in the line.
 pub fn Parser.parse<Value: Copy + Owned>(self, line: Str, dismissed: [Span] = []) -> Entry<Value> {
+  spec typed = words.split(line)
+  spec offered = @find_matches(typed, dismissed)
+
+  // Each match is one that was found, and is made of whole words.
+  claim every each in result.matches {
+    words.is_claimable(each.span, typed) and any offer in offered { identical(each, offer) }
+  }
+
+  // No word serves two fields.
+  claim every word in typed {
+    every j in 0..result.matches.size {
+      every i in 0..j {
+        not (result.matches[i].span.overlaps(word.span)
+          and result.matches[j].span.overlaps(word.span))
+      }
+    }
+  }
+
+  // The matches are in order, and a single-valued field is filled at most once.
+  claim @fit_together(result.matches)
+
+  // Quoted and dismissed words are never claimed.
+  claim every word in typed {
+    if word.is_quoted or dismissed.any(text => text.overlaps(word.span)) {
+      not result.matches.any(each => each.span.overlaps(word.span))
+    }
+  }
+
+  // The title is exactly the unclaimed words, in order.
+  claim result.title == unclaimed(typed, result.matches.map(each => each.span)).join(" ")
+
+  // No compatible set of the matches that were found scores higher.
+  claim every picks: List<Size> {
+    if picks.all(pick => pick < offered.size) and @fit_together(picks.map(pick => offered[pick])) {
+      picks.sum(pick => offered[pick].score) <= result.matches.sum(each => each.score)
+    }
+  }
+
   line_words = words.split(line)
-  found =
-    @find_matches(line_words).filter(each => not dismissed.any(text => text.overlaps(each.span)))
-  chosen = selection.choose(found.map(each => @as_candidate(each)))
-  matches = chosen.map(index => found[index])
-  Entry { title: title_of(line_words, matches.map(each => each.span)), matches }
+  matches = @best_of(@find_matches(line_words, dismissed))
+  Entry { title: title_without(line_words, matches.map(each => each.span)), matches }
 }
 
 // Returns every match, in the order that settles ties: the earliest, then the longest, and then as
 // they were declared.
-fn Parser.find_matches(self, line_words: [Word]) -> List<Match<Value>> {
+fn Parser.find_matches(self, line_words: [Word], dismissed: [Span]) -> List<Match<Value>> {
+  proved require words.are_in_order(line_words)
+  claim every each in result { words.is_claimable(each.span, line_words) }
+  claim every each in result {
+    every text in dismissed { not text.overlaps(each.span) }
+  }
+
+  claim are_sorted(result)
+
   tokens = line_words.map(word => Token.new(word.text))
   var found = List<Match<Value>>()
   for first in 0..line_words.size {
-    for matcher in @matchers {
-      found.append(matcher.matches_at_start(line_words[first..], tokens[first..]))
+    for matcher in @matchers { found.append(matcher.matches_at(first, line_words, tokens)) }
+  }
+
+  found.retain(each => not dismissed.any(text => text.overlaps(each.span)))
+  found.sort_by(each => (each.span.start, -each.span.end))
+  found
+}
+
+fn Parser.best_of<Value: Copy + Owned>(self, found: [Match<Value>]) -> List<Match<Value>> {
+  proved require are_sorted(found)
+  claim every each in result {
+    any offer in found { identical(each, offer) }
+  }
+
+  claim @fit_together(result)
+  claim every picks: List<Size> {
+    if picks.all(pick => pick < found.size) and @fit_together(picks.map(pick => found[pick])) {
+      picks.sum(pick => found[pick].score) <= result.sum(each => each.score)
     }
   }
 
-  found.sort_by(each => (each.span.start, -each.span.end))
-  found
+  candidates = found.map(each => @as_candidate(each))
+  selection.choose(candidates).map(index => found[index])
 }
 
 fn Parser.as_candidate(self, found: Match<Value>) -> Candidate {
@@ -70,13 +129,55 @@ fn Parser.as_candidate(self, found: Match<Value>) -> Candidate {
   Candidate { span: found.span, score: found.score, single_field }
 }
 
-// The claimed spans have to be in order.
-fn title_of(line_words: [Word], claimed: [Span]) -> Text {
+fn title_without(line_words: [Word], claimed: [Span]) -> Text {
+  proved require words.are_in_order(line_words)
+  proved require every j in 0..claimed.size {
+    every i in 0..j { claimed[i].end <= claimed[j].start }
+  }
+
+  proved require every each in claimed { each.start < each.end }
+  claim result == unclaimed(line_words, claimed).join(" ")
+
   var kept = List<Str>(), next = 0
-  for word in line_words {
+  for at, word in line_words {
+    invariant kept == unclaimed(line_words[..at], claimed)
+    invariant 0 <= next <= claimed.size
+    invariant every i in 0..next {
+      every later in at..line_words.size { claimed[i].end <= line_words[later].span.start }
+    }
+
     while next < claimed.size and claimed[next].end <= word.span.start { next += 1 }
     if next == claimed.size or not claimed[next].overlaps(word.span) { kept.push(word.text) }
   }
 
   kept.join(" ")
+}
+
+// The claims above are written in terms of these definitions.
+
+spec fn unclaimed(line_words: [Word], claimed: [Span]) -> [Str] {
+  line_words
+    .filter(word => not claimed.any(each => each.overlaps(word.span)))
+    .map(word => word.text)
+}
+
+spec fn are_sorted<Value>(found: [Match<Value>]) -> Bool {
+  every j in 0..found.size {
+    every i in 0..j { found[i].span.start <= found[j].span.start }
+  }
+}
+
+// Whether the matches run from left to right without overlapping, and no single-valued field has
+// two.
+spec fn Parser.fit_together(self, matches: [Match<Value>]) -> Bool {
+  every j in 0..matches.size {
+    every i in 0..j {
+      matches[i].span.end <= matches[j].span.start
+        and not (matches[i].field == matches[j].field and @is_single_valued(matches[i].field))
+    }
+  }
+}
+
+spec fn Parser.is_single_valued(self, name: Str) -> Bool {
+  any matcher in @matchers { matcher.field.name == name and not matcher.field.can_repeat }
 }

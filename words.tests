@@ -1,3 +1,5 @@
+import unicode
+
 // Joins the words with bars, and puts brackets around those that are quoted.
 fn outline(line: Str) -> Text {
   split(line).map(word => if word.is_quoted { "[{word.text}]" } else { "{word.text}" }).join("|")
