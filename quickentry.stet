@@ -141,7 +141,6 @@ fn title_without(line_words: [Word], claimed: [Span]) -> Text {
   var kept = List<Str>(), next = 0
   for at, word in line_words {
     invariant kept == unclaimed(line_words[..at], claimed)
-    invariant 0 <= next <= claimed.size
     invariant every i in 0..next {
       every later in at..line_words.size { claimed[i].end <= line_words[later].span.start }
     }

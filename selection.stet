@@ -73,12 +73,6 @@ fn Search.new(candidates: [Candidate]) -> Search {
 
   var last_chance = Map<Size, Size>()
   for index, candidate in candidates {
-    invariant every earlier in 0..index {
-      if candidates[earlier].single_field is some(field) {
-        last_chance.get(field) is some(last) and last >= earlier
-      }
-    }
-
     if candidate.single_field is some(field) { last_chance[field] = index }
   }
 

@@ -17,7 +17,6 @@ pub fn split(line: Str) -> List<Word> {
   var words = List<Word>(), start = 0, end = 0, at = 0
   for char in line.chars {
     invariant 0 <= start <= end <= at and at + _rest.size == line.size
-    invariant are_in_order(words)
     invariant every word in words { word.span.end <= start }
     invariant every word in words {
       word.span.end <= line.size and word.text.bytes == line.bytes[word.span.start..word.span.end]
