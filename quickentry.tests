@@ -163,3 +163,52 @@ test "mistakes in the declarations are refused" {
 test "with no fields, the whole line is the title" {
   expect Parser<Detail>.new([]).parse("lunch 12").title == "lunch 12"
 }
+
+const fragments = [
+  "<digits>",
+  "<number>",
+  "<letters>",
+  "<text>",
+  "1",
+  "é",
+  "e\u{301}",
+  " ",
+  "|",
+  "\\",
+  ".",
+  "(",
+  "\"",
+  "'",
+  "’",
+]
+
+type Fragment = Size where it < fragments.size
+
+fn joined(picks: [Fragment]) -> Text { picks.map(pick => fragments[pick]).join("") }
+
+test "odd patterns and odd lines lose nothing but whitespace" (
+  source: List<Fragment>,
+  typed: List<Fragment>,
+) {
+  odd = Field {
+    name: "odd",
+    patterns: ["<number>", joined(source)],
+    cues: [joined(source)],
+    score: 1,
+    convert: keep_phrase,
+    can_repeat: true,
+  }
+
+  parser = Parser<Phrase>.new([odd]) catch :bad_pattern(_, _, _) { return }
+  line = joined(typed)
+  entry = parser.parse(line)
+
+  var rest = "", done = 0
+  for found in entry.matches {
+    rest.add(line[done..found.span.start])
+    done = found.span.end
+  }
+
+  rest.add(line[done..])
+  expect entry.title.words().list() == rest.words().list()
+}
