@@ -17,3 +17,20 @@ SPEC.md is silent on these. Each has the answer that the package gives today.
 4. What I dismissed stays in the title.
 5. Every word that no field took is in the title, as I typed it and in my order, and nothing else is.
 6. No other compatible set of matches scores higher than the one I get.
+
+## Other rules
+- Words are split at Unicode whitespace. The title has one space between words, except that a
+  quotation keeps its own spacing.
+- A claimed word takes its punctuation with it, so `call at noon, then eat` leaves `call then eat`.
+- The punctuation that a match ignores is `( [ ¿ ¡` before it and `. , ; : ! ? … ) ]` after it. No
+  placeholder captures it, unless the word is nothing but punctuation.
+- A word that's partly quoted counts as quoted.
+- A double quotation that isn't closed runs to the end of the line. A `"` that ends a number, as in
+  `27" screen`, doesn't open one.
+- Single marks quote only in a pair, from the start of a word to the first one that ends a word.
+- A dismissed span may be anywhere, even past the end of the line. An empty one dismisses nothing.
+- Text that's typed inside a dismissed span joins it. Text that's typed at its edge doesn't.
+- Accents count in matching, but not whether they were typed as one character or two. A converter
+  gets them composed (NFC).
+- A match that scores 0 is still taken if nothing better needs its words or its field.
+- A repeatable field keeps duplicates, so `#a #a` gives two matches.
