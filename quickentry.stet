@@ -23,6 +23,11 @@ pub data Entry<Value> { title: Text, matches: List<Match<Value>> }
 pub type Parser<Value: Owned> { matchers: List<Matcher<Value>> }
 
 pub fn Parser.new(take fields: List<Field<Value>>) -> Parser<Value> fails FieldError {
+  // The claims of `parse` are about the fields just as they were declared.
+  claim if succeeds {
+    identical(result.matchers.map(each => each.field), old fields)
+  }
+
   var matchers = List<Matcher<Value>>()
   for declared in take fields {
     if matchers.any(earlier => earlier.field.name == declared.name) {
