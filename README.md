@@ -100,8 +100,9 @@ For any fields, line and dismissals, when `parse` returns:
 - The title is exactly the words that no match took, in their order, joined by spaces.
 - No compatible set of the matches that were found scores higher.
 
-It's also proved that `after_edit` keeps exactly the same surviving bytes dismissed. The proofs are
-checked for the value types that this folder uses.
+It's also proved that `parse` comes to an end if your converters do, and that `after_edit` keeps
+exactly the same surviving bytes dismissed. The proofs are checked for the value types that this
+folder uses.
 
 Finding where words and quotations begin and end, matching patterns and cues, scoring each match and
 settling ties are only tested, in part against a model that tries every reading of a line. That

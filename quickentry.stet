@@ -84,6 +84,8 @@ pub fn Parser.parse<Value: Copy + Owned>(self, line: Str, dismissed: [Span] = []
     }
   }
 
+  claim terminates
+
   line_words = words.split(line)
   matches = @best_of(@find_matches(line_words, dismissed))
   Entry { title: title_without(line_words, matches.map(each => each.span)), matches }
