@@ -3,7 +3,7 @@
 ## Open questions
 SPEC.md is silent on these. Each has the answer that the package gives today.
 - **Which of two sets with the same score wins?** The one whose first differing match starts
-  earlier, then the longer match, then the field and the pattern that were declared first.
+  earlier, then the longer match, then the field, the pattern and the cue that were declared first.
 - **Does dismissing a match let another field take its words?** No. "Dismissed text always stays in
   the title" is read as binding every field. The dismissed field may still be filled from other words.
 - **Do quotation marks stay in the title?** Yes, since dropping them would change what was typed.
@@ -32,5 +32,7 @@ SPEC.md is silent on these. Each has the answer that the package gives today.
 - Text that's typed inside a dismissed span joins it. Text that's typed at its edge doesn't.
 - Accents count in matching, but not whether they were typed as one character or two. A converter
   gets them composed (NFC).
+- A word is read by the first of its spellings that fits. If the converter refuses that reading, the
+  later spellings aren't tried, though the field's other patterns and cues are.
 - A match that scores 0 is still taken if nothing better needs its words or its field.
 - A repeatable field keeps duplicates, so `#a #a` gives two matches.

@@ -33,10 +33,52 @@ test captured {
   "<letters> <digits>, <digits>", "May 5, 27" => "May|5|27"
   "!", "!!"                                   => "no match"
   "!!", "!!"                                  => ""
+  "<text>", "(!)"                             => "(!)"
+  "<digits>", "0123456789"                    => "0123456789"
+  "<digits>", "٢"                             => "no match"
+  `\A`, "a"                                   => ""
+  "ΟΔΟΣ", "οδος"                              => ""
+  "next\u{a0}week", "next week"               => ""
 }
 
 test "the words are in lower case, without the punctuation around the match" {
   expect reading_of("next <letters>", "(Next Friday),")?.words == ["next", "friday"]
+}
+
+test "each mark that a sentence puts before a match is ignored there, and only there" {
+  mark = each("(", "[", "¿", "¡")
+  expect captured("<text>", "{mark}{mark}noon") == "noon"
+  expect captured("<text>", "noon{mark}") == "noon{mark}"
+  expect captured("high noon", "{mark}high noon") == ""
+  expect captured("high noon", "high {mark}noon") == "no match"
+}
+
+test "each mark that a sentence puts after a match is ignored there, and only there" {
+  mark = each(".", ",", ";", ":", "!", "?", "…", ")", "]")
+  expect captured("<text>", "noon{mark}{mark}") == "noon"
+  expect captured("<text>", "{mark}noon") == "{mark}noon"
+  expect captured("high noon", "high noon{mark}") == ""
+  expect captured("high noon", "high{mark} noon") == "no match"
+}
+
+test "no other mark is ignored" {
+  mark = each(`"#$%&'*+-/<=>@\^_{|}~–—«»。`.char_list())
+  expect captured("<text>", "{mark}noon{mark}") == "{mark}noon{mark}"
+}
+
+test "an accent counts, but not whether it's one character or two, in the pattern or the line" {
+  source = each("café", "cafe\u{301}")
+  typed = each("CAFÉ", "CAFE\u{301}")
+  expect reading_of(source, typed)?.words == ["café"]
+  expect captured("<text>", typed) == "CAFÉ"
+  expect captured(source, "cafe") == "no match"
+  expect captured("cafe", typed) == "no match"
+}
+
+test "a word is read by the first of its spellings that fits" {
+  expect captured("<digits>h|<text>", "12h") == "12"
+  expect captured("<text>|<digits>h", "12h") == "12h"
+  expect captured("<digits>h|<text>", "12m") == "12m"
 }
 
 test "a mistake in a pattern is named" {

@@ -112,6 +112,30 @@ test "a converter is told the pattern, the cue, the words and the captures" {
   expect found.score == 7
 }
 
+fn plain(name: Str, patterns: [Text]) -> Field<Phrase> {
+  Field { name, patterns, score: 1, convert: keep_phrase }
+}
+
+fn phrases(field: Field<Phrase>, line: Str) -> List<Phrase> {
+  Parser<Phrase>.new([field]).parse(line).matches.map(each => each.value)
+}
+
+test "a tie goes to the field that was declared first" {
+  parser = Parser<Phrase>.new([plain("z", ["x", "<text>"]), plain("a", ["<digits>"])])
+  expect parser.parse("12").matches.map(each => each.field) == ["z"]
+}
+
+test "a tie within a field goes to the pattern that was declared first" {
+  patterns: List<Text> = each(["<digits>", "<text>"], ["<text>", "<digits>"])
+  expect phrases(plain("size", patterns), "12").map(phrase => phrase.pattern) == [0]
+}
+
+test "a tie within a pattern goes to the cue that was declared first" {
+  cues: List<Text> = each(["(at", "at"], ["at", "(at"])
+  hour = Field { ..plain("hour", ["noon"]), cues }
+  expect phrases(hour, "(at noon)").map(phrase => phrase.cue) == [[cues[0]]]
+}
+
 test "no field gets a dismissed match's words" {
   spans = expenses().parse("lunch at 12").matches.map(each => each.span)
   expect outline("lunch at 12", spans) == "lunch at 12"
@@ -151,13 +175,27 @@ test "mistakes in the declarations are refused" {
   expect Parser<Detail>.new([Field { ..tag, patterns: [] }]) fails :no_patterns("tag")
   expect Parser<Detail>.new([Field { ..tag, needs_cue: true }]) fails :no_cues("tag")
   expect Parser<Detail>.new([Field { ..tag, cues: [""] }]) fails :bad_pattern("tag", "", :blank)
+}
 
-  _ = Parser<Detail>.new([Field { ..tag, patterns: ["#<text"] }]) catch error {
-    expect "{error}" == `the field tag can't use "#<text": a < has no >`
-    return
-  }
+fn refusal(fields: [Field<Phrase>]) -> Text {
+  _ = Parser<Phrase>.new(fields) catch error { return "{error}" }
+  "accepted"
+}
 
-  expect false
+test "a refusal says which field is wrong, and how" {
+  tag = plain("tag", ["#<text>"])
+  expect refusal([tag, plain("other", ["a"]), tag]) == "two fields are named tag"
+  expect refusal([plain("tag", [])]) == "the field tag has no patterns"
+  expect refusal([Field { ..tag, needs_cue: true }]) == "the field tag needs a cue, but has none"
+
+  (source, reason) = each(
+    ("#<text", "a < has no >"),
+    (" ", "it has no words"),
+    ("a|", "a | has nothing on one side"),
+    (`a\`, "a word ends in a backslash"),
+    ("<x>", "<x> isn't one of <digits>, <number>, <letters> and <text>"),
+  )
+  expect refusal([plain("tag", ["a", source])]) == "the field tag can't use \"{source}\": {reason}"
 }
 
 test "with no fields, the whole line is the title" {
