@@ -78,7 +78,8 @@ A pattern is one or more words, and matches whole words in any case.
 
 Placeholders mix with literal text, as in `<digits>:<digits>`, and take as much as they can.
 Brackets and sentence punctuation around a match are ignored, so `noon` matches `(noon),`. Inside a
-match, punctuation has to be in the pattern, so `May, 5` doesn't match `<letters> <digits>`.
+match, punctuation has to be in the pattern, so `May, 5` doesn't match `<letters> <digits>`. A cue is
+part of its match, so in `at (noon)` only `(noon)` matches, and `at` stays in the title.
 
 ## Quotes and dismissals
 No field gets a word that's in `"…"`, `“…”`, `„…“`, `«…»`, `「…」`, `'…'` or `‘…’`, or that overlaps a

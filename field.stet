@@ -1,6 +1,6 @@
 // What an application declares about a field, and finding that field's matches in a line.
 
-import ./pattern { Mistake, Pattern, Token }
+import ./pattern { Mistake, Pattern, Role, Token }
 import ./span { Span }
 import ./words { Word, are_in_order, is_claimable, unquoted_span }
 
@@ -84,7 +84,7 @@ pub fn Matcher.matches_at(self, first: Size, words: [Word], tokens: [Token]) -> 
 
   var matches = List<Match<Value>>()
   for cue in @cues {
-    reading = cue.read(tokens[first..], is_followed: true) else continue
+    reading = cue.read(tokens[first..], :cue) else continue
     matches.append(@matches_after(reading.words, first, words, tokens))
   }
 
@@ -103,10 +103,11 @@ fn Matcher.matches_after(
   proved require are_in_order(words)
   claim every found in result { is_claimable(found.span, words) }
 
+  role: Role = if cue.is_empty() { :whole } else { :after_cue }
   score = Int(@field.score) + if cue.is_empty() { 0 } else { Int(@field.cue_score) }
   var matches = List<Match<Value>>()
   for index, pattern in @patterns {
-    reading = pattern.read(tokens[first + cue.size..]) else continue
+    reading = pattern.read(tokens[first + cue.size..], role) else continue
     span = unquoted_span(words, first, first + cue.size + reading.words.size) else continue
     phrase = Phrase {
       pattern: index,

@@ -87,18 +87,21 @@ pub fn Token.new(word: Str) -> Token {
 // What a pattern matched: each word in lower case, and each placeholder's text in its own case.
 pub data Reading { words: List<Text> = [], captures: List<Text> = [] }
 
+// Which part of a match a pattern is read as.
+pub type Role = whole | cue | after_cue
+
 // Matches the pattern against the first of the tokens. Punctuation is ignored only at the outer
-// edges, so that a match doesn't run from one clause into the next. A cue `is_followed` by the
-// rest of its match, so its end isn't an outer edge.
-pub fn Pattern.read(self, tokens: [Token], is_followed: Bool = false) -> Reading? {
+// edges of the match, so that it doesn't run from one clause into the next.
+pub fn Pattern.read(self, tokens: [Token], role: Role) -> Reading? {
   if tokens.size < @words.size { return none }
 
   var reading = Reading {}
   for index, spellings in @words {
     token = tokens[index]
-    is_last = index == @words.size - 1 and not is_followed
+    is_first = index == 0 and role is not :after_cue
+    is_last = index == @words.size - 1 and role is not :cue
     edges = Edges {
-      latest_start: if index == 0 { token.core_start } else { 0 },
+      latest_start: if is_first { token.core_start } else { 0 },
       earliest_end: if is_last { token.core_end } else { token.chars.size },
     }
 

@@ -1,5 +1,5 @@
 fn reading_of(source: Str, line: Str) -> Reading? {
-  Pattern.new(source).read(unicode.words(line).map(word => Token.new(word)))
+  Pattern.new(source).read(unicode.words(line).map(word => Token.new(word)), :whole)
 }
 
 fn captured(source: Str, line: Str) -> Text {

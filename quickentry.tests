@@ -88,6 +88,19 @@ test "a cue stays in the title unless its match comes straight after it" {
   expect outline(`eat at "noon"`) == `eat at "noon"`
 }
 
+test "punctuation is ignored around a cue and its value, but not between them" {
+  expect outline("eat (at noon).") == "eat [hour: (at noon).]"
+  expect outline("eat at (noon)") == "eat at [hour: (noon)]"
+  expect outline("eat (at) noon") == "eat (at) [hour: noon]"
+  expect outline("dinner hosting [Sam]") == "dinner hosting [Sam]"
+}
+
+test "a pattern can spell out the punctuation after a cue" {
+  room = Field { ..plain("room", ["(<digits>)"]), cues: ["in"] }
+  expect phrases(room, "in (12).")
+    == [Phrase { pattern: 0, cue: ["in"], words: ["(12)"], captures: ["12"] }]
+}
+
 test "a field that needs a cue matches nothing without one" {
   expect outline("dinner hosting Sam") == "dinner [guest: hosting Sam]"
   expect outline("dinner Sam") == "dinner Sam"
