@@ -76,49 +76,51 @@ fn compile(name: Str, sources: [Text]) -> List<Pattern> fails FieldError {
   })
 }
 
-// Returns the matches that begin at the word at `first`, with or without a cue. There's a token for
-// each word.
+// Returns the matches that begin at the word at `first`, with or without a cue, in the order of
+// their patterns and then of their cues. There's a token for each word.
 pub fn Matcher.matches_at(self, first: Size, words: [Word], tokens: [Token]) -> List<Match<Value>> {
   proved require are_in_order(words)
   claim every found in result { is_claimable(found.span, words) }
 
+  cues = @cues.filter_map(cue => cue.read(tokens[first..], :cue))
   var matches = List<Match<Value>>()
-  for cue in @cues {
-    reading = cue.read(tokens[first..], :cue) else continue
-    matches.append(@matches_after(reading.words, first, words, tokens))
+  for index in 0..@patterns.size {
+    for cue in cues {
+      if @match_after(cue.words, index, first, words, tokens) is some(found) { matches.push(found) }
+    }
+
+    if not @field.needs_cue and @match_after([], index, first, words, tokens) is some(found) {
+      matches.push(found)
+    }
   }
 
-  if not @field.needs_cue { matches.append(@matches_after([], first, words, tokens)) }
   matches
 }
 
-// `cue` has the words of the cue at `first`, and is empty if there isn't one.
-fn Matcher.matches_after(
+// Tries the pattern at `index`. `cue` has the words of the cue at `first`, and is empty if there
+// isn't one.
+fn Matcher.match_after(
   self,
   cue: [Text],
+  index: Size,
   first: Size,
   words: [Word],
   tokens: [Token],
-) -> List<Match<Value>> {
+) -> Match<Value>? {
   proved require are_in_order(words)
-  claim every found in result { is_claimable(found.span, words) }
+  claim if result is some(found) { is_claimable(found.span, words) }
 
   role: Role = if cue.is_empty() { :whole } else { :after_cue }
-  score = Int(@field.score) + if cue.is_empty() { 0 } else { Int(@field.cue_score) }
-  var matches = List<Match<Value>>()
-  for index, pattern in @patterns {
-    reading = pattern.read(tokens[first + cue.size..], role) else continue
-    span = unquoted_span(words, first, first + cue.size + reading.words.size) else continue
-    phrase = Phrase {
-      pattern: index,
-      cue: copy cue,
-      words: reading.words,
-      captures: reading.captures,
-    }
-
-    value = @field.convert(phrase) else continue
-    matches.push(Match { field: @field.name, value, span, score })
+  reading = try @patterns[index].read(tokens[first + cue.size..], role)
+  span = try unquoted_span(words, first, first + cue.size + reading.words.size)
+  phrase = Phrase {
+    pattern: index,
+    cue: copy cue,
+    words: reading.words,
+    captures: reading.captures,
   }
 
-  matches
+  value = try @field.convert(phrase)
+  score = Int(@field.score) + if cue.is_empty() { 0 } else { Int(@field.cue_score) }
+  Match { field: @field.name, value, span, score }
 }

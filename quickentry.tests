@@ -143,6 +143,14 @@ test "a tie within a field goes to the pattern that was declared first" {
   expect phrases(plain("size", patterns), "12").map(phrase => phrase.pattern) == [0]
 }
 
+test "the first pattern wins a tie whichever cue it follows, or none" {
+  hour = Field { ..plain("hour", ["at noon", "noon"]), cues: ["at"], cue_score: 0 }
+  expect phrases(hour, "at noon").map(phrase => phrase.pattern) == [0]
+
+  due = Field { ..plain("due", ["friday", "next friday"]), cues: ["by", "by next"] }
+  expect phrases(due, "by next friday").map(phrase => phrase.pattern) == [0]
+}
+
 test "a tie within a pattern goes to the cue that was declared first" {
   cues: List<Text> = each(["(at", "at"], ["at", "(at"])
   hour = Field { ..plain("hour", ["noon"]), cues }
