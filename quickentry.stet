@@ -3,6 +3,7 @@
 
 pub module
 
+import ./dismissals { Dismissals }
 import ./field { Matcher }
 import ./pattern { Token }
 import ./selection { Candidate }
@@ -108,7 +109,8 @@ fn Parser.find_matches(self, line_words: [Word], dismissed: [Span]) -> List<Matc
     for matcher in @matchers { found.append(matcher.matches_at(first, line_words, tokens)) }
   }
 
-  found.retain(each => not dismissed.any(text => text.overlaps(each.span)))
+  off_limits = Dismissals.new(dismissed)
+  found.retain(each => not off_limits.overlaps(each.span))
   found.sort_by(each => (each.span.start, -each.span.end))
   found
 }

@@ -1,6 +1,6 @@
 // Parses lines far larger than anyone would type, and checks each answer's size.
 
-import quickentry { Field, Parser, Phrase }
+import quickentry { Field, Parser, Phrase, Span }
 
 fn first_capture(phrase: Phrase) -> Text? { phrase.captures[0] }
 
@@ -30,11 +30,24 @@ fn labeled(count: Size) -> Parser<Text> {
 
 fn labels(count: Size) -> Text { List.filled_by(count, index => "f{index}:x ").join("") }
 
-fn run(case: Str, parser: Parser<Text>, line: Str, match_count: Size) {
+fn run(case: Str, parser: Parser<Text>, line: Str, match_count: Size, dismissed: [Span] = []) {
   started = Clock.monotonic()
-  found = parser.parse(line).matches.size
+  found = parser.parse(line, dismissed).matches.size
   Console.print("{case}: {line.size} bytes in {Clock.monotonic() - started}")
   if found != match_count { panic("{case}: {found} matches, and not {match_count}") }
+}
+
+// Dismissing half of the matches should save time. Comparing each match with each dismissal would
+// take some hundred times as long, so the limit leaves plenty of room for a busy machine.
+fn run_with_many_dismissals() {
+  line = "#a #b ".repeat(150_000)
+  dismissed = List.filled_by(150_000, index => Span { start: 6 * index, end: 6 * index + 2 })
+
+  started = Clock.monotonic()
+  run("300,000 tags", labeled(0), line, 300_000)
+  between = Clock.monotonic()
+  run("300,000 tags, half of them dismissed", labeled(0), line, 150_000, dismissed.reversed())
+  if Clock.monotonic() - between > (between - started) * 10 { panic("dismissals are too slow") }
 }
 
 fn main() {
@@ -46,4 +59,5 @@ fn main() {
   run("16 fields, twice each", labeled(16), labels(16).repeat(2), 16)
   run("5 rivals for 10,000 numbers", rivals(5), "1 ".repeat(10_000), 5)
   run("12 rivals for 20 numbers", rivals(12), "1 ".repeat(20), 12)
+  run_with_many_dismissals()
 }
