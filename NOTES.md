@@ -6,6 +6,8 @@ SPEC.md is silent on these. Each has the answer that the package gives today.
   earlier, then the longer match, then the field, the pattern and the cue that were declared first.
 - **Does dismissing a match let another field take its words?** No. "Dismissed text always stays in
   the title" is read as binding every field. The dismissed field may still be filled from other words.
+- **What does dismissing only a space do?** It parts the words beside it. A space is dismissed text
+  like any other, so no match may cover it, but each of those words may still match by itself.
 - **Do quotation marks stay in the title?** Yes, since dropping them would change what was typed.
 - **How many is "a few fields"?** There is no limit, and the answer is always exact. So the work
   can double with each single-valued field that has several matches in one line.

@@ -83,9 +83,12 @@ part of its match, so in `at (noon)` only `(noon)` matches, and `at` stays in th
 
 ## Quotes and dismissals
 No field gets a word that's in `"…"`, `“…”`, `„…“`, `«…»`, `「…」`, `'…'` or `‘…’`, or that overlaps a
-span in `dismissed`. Spans count bytes of UTF-8. As the user goes on typing, keep the dismissals on
-their text with `dismissed.filter_map(span => span.after_edit(replaced, new_size))`, where
-`replaced` is the span that the edit replaced and `new_size` is the size of what went in.
+span in `dismissed`. No match runs across a dismissed space either, so if only the space in
+`at noon` is dismissed, `noon` matches without its cue.
+
+Spans count bytes of UTF-8. As the user goes on typing, keep the dismissals on their text with
+`dismissed.filter_map(span => span.after_edit(replaced, new_size))`, where `replaced` is the span
+that the edit replaced and `new_size` is the size of what went in.
 
 ## Cost
 The answer is always exact. Time and memory grow in step with the line, but can double with each

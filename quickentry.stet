@@ -44,8 +44,8 @@ pub fn Parser.new(take fields: List<Field<Value>>) -> Parser<Value> fails FieldE
 // Picks the highest-scoring set of matches that don't overlap, with at most one for each
 // single-valued field. Any line is accepted.
 //
-// To dismiss a match, parse again with its span in `dismissed`. No field gets a word that overlaps
-// one of those spans, though the same text may still match elsewhere in the line.
+// To dismiss a match, parse again with its span in `dismissed`. No match overlaps one of those
+// spans, even by a space, though the same text may still match elsewhere in the line.
 pub fn Parser.parse<Value: Copy + Owned>(self, line: Str, dismissed: [Span] = []) -> Entry<Value> {
   spec typed = words.split(line)
   spec offered = @find_matches(typed, dismissed)
@@ -73,6 +73,11 @@ pub fn Parser.parse<Value: Copy + Owned>(self, line: Str, dismissed: [Span] = []
     if word.is_quoted or dismissed.any(text => text.overlaps(word.span)) {
       not result.matches.any(each => each.span.overlaps(word.span))
     }
+  }
+
+  // Nor is a dismissed space between two words.
+  claim every each in result.matches {
+    every text in dismissed { not text.overlaps(each.span) }
   }
 
   // The title is exactly the unclaimed words, in order.

@@ -170,6 +170,13 @@ test "dismissing part of a word keeps all of it, and the rest of the match may s
   expect outline("eat at noon", [Span { start: 5, end: 6 }]) == "eat at [hour: noon]"
 }
 
+test "no match spans a dismissed space, though the words beside it may match separately" {
+  expect outline("eat at noon", [Span { start: 6, end: 7 }]) == "eat at [hour: noon]"
+  expect outline("tea 4 pm", [Span { start: 5, end: 6 }]) == "tea pm [hour: 4]"
+  expect outline("eat at noon ok", [Span { start: 3, end: 4 }, Span { start: 11, end: 12 }])
+    == "eat ok [hour: at noon]"
+}
+
 test "dismissals may be unsorted, repeated, empty, inside a character or past the end" {
   first = Span { start: 2, end: 3 }
   spans = [
