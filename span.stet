@@ -24,16 +24,28 @@ pub fn Span.after_edit(self, replaced: Span, new_size: Size) -> Span? {
   }
 
   claim every at: Size {
-    if at >= replaced.end {
+    if at >= replaced.end and at - replaced.end + replaced.start + new_size < Size.largest() {
       holds(result, at - replaced.end + replaced.start + new_size) == holds(self, at)
     }
   }
+
+  // Each new byte is in it exactly if the bytes on both sides of the edit were.
+  claim every at: Size {
+    if replaced.start <= at < replaced.start + new_size and at < Size.largest() {
+      holds(result, at) == (holds(self, replaced.start - 1) and holds(self, replaced.end))
+    }
+  }
+
+  claim never panics
 
   new_end = replaced.start + new_size
   growth = new_end - replaced.end
   start = if @start < replaced.start { @start } else { max(@start + growth, new_end) }
   end = if @end > replaced.end { @end + growth } else { min(@end, replaced.start) }
-  if start < end { Span { start, end } } else { none }
+
+  // A span that stands for "all the rest" may already end at the largest offset.
+  capped_end = min(end, Size.largest())
+  if start < capped_end { Span { start, end: capped_end } } else { none }
 }
 
 spec fn holds(span: Span?, at: Int) -> Bool {

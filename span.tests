@@ -24,3 +24,8 @@ test edited {
   5, 10, 4  => none
   0, 20, 0  => none
 }
+
+test "a span that ends at the largest offset still does after text is typed" {
+  rest = Span { start: 2, end: Size.largest() }
+  expect rest.after_edit(Span { start: 0, end: 0 }, 1) == Span { start: 3, end: Size.largest() }
+}
