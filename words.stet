@@ -13,10 +13,11 @@ pub fn split(line: Str) -> List<Word> {
     word.span.end <= line.size and word.text.bytes == line.bytes[word.span.start..word.span.end]
   }
 
-  is_quoted = quotes.quoted_bytes(line)
-  var words = List<Word>(), start = 0, end = 0, at = 0
-  for char in line.chars {
-    invariant 0 <= start <= end <= at and at + _rest.size == line.size
+  chars = line.char_list()
+  is_quoted = quotes.quoted_chars(chars)
+  var words = List<Word>(), start = 0, end = 0, at = 0, has_quote = false
+  for index, char in chars {
+    invariant 0 <= start <= end <= at
     invariant every word in words { word.span.end <= start }
     invariant every word in words {
       word.span.end <= line.size and word.text.bytes == line.bytes[word.span.start..word.span.end]
@@ -25,26 +26,24 @@ pub fn split(line: Str) -> List<Word> {
     if not char.is_space() {
       if start == end { start = at }
       end = at + char.utf8_size()
-    } else if start < end and not is_quoted[at] {
-      words.push(word_at(line, Span { start, end }, is_quoted))
+      if is_quoted[index] { has_quote = true }
+    } else if start < end and not is_quoted[index] {
+      words.push(word_at(line, Span { start, end }, has_quote))
       start = end
+      has_quote = false
     }
 
     at += char.utf8_size()
   }
 
-  if start < end { words.push(word_at(line, Span { start, end }, is_quoted)) }
+  if start < end { words.push(word_at(line, Span { start, end }, has_quote)) }
   words
 }
 
-fn word_at(line: Str, span: Span, is_quoted: [Bool]) -> Word {
+fn word_at(line: Str, span: Span, is_quoted: Bool) -> Word {
   from line
 
-  Word {
-    text: line[span.start..span.end],
-    span,
-    is_quoted: is_quoted[span.start..span.end].has(true),
-  }
+  Word { text: line[span.start..span.end], span, is_quoted }
 }
 
 // Returns the span of the words from `first` up to `end`, or none if one of them is quoted.

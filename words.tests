@@ -23,6 +23,17 @@ test outline {
   `Sam's and James' 'til six` => `Sam's|and|James'|'til|six`
 }
 
+test "an apostrophe before a quotation doesn't cut it short" {
+  expect outline("'til '#1 at noon' ok") == "['til '#1 at noon']|ok"
+  expect outline("' a b ' c 'd'") == "[' a b ']|c|['d']"
+}
+
+test "an apostrophe after an accent opens nothing, however the accent was typed" {
+  word = each("café", "cafe\u{301}", "हिंदी")
+  expect outline("{word}'s or James' tea") == "{word}'s|or|James'|tea"
+  expect outline("❤\u{fe0f}'a b'") == "[❤\u{fe0f}'a b']"
+}
+
 test "spans count bytes" {
   expect split("é 🎂 x").map(word => (word.span.start, word.span.end)) == [(0, 2), (3, 7), (8, 9)]
 }
