@@ -1,0 +1,92 @@
+// Shows each quoted character as a #, and each other one as a dot.
+fn mask(line: Str) -> Text {
+  quoted_chars(line.char_list()).map(is_quoted => if is_quoted { "#" } else { "." }).join("")
+}
+
+test mask {
+  `see"#1 a" b` => "...######.."
+  `0" 9" 1"`    => "........"
+  `/" a" :" a"` => ".####..####"
+  `1"2 a" b`    => ".#####.."
+  `1"é a" b`    => ".#####.."
+  `1“ a” b`     => ".####.."
+  `“a 5" b” c`  => "########.."
+  `a” b» c」 d` => ".........."
+  `«a” b» c`    => "######.."
+  `('a b') c`   => ".#####..."
+  `90's a' b`   => "........."
+  `'a '90 b' c` => "#########.."
+  `’a b’ ‘c d‘` => "..........."
+}
+
+// Every line of up to `size` of these characters.
+fn all_lines(alphabet: Str, size: Size) -> List<List<Char>> {
+  var lines: List<List<Char>> = [[]]
+  if size == 0 { return lines }
+  for rest in all_lines(alphabet, size - 1) {
+    for char in alphabet.chars { lines.push(rest + [char]) }
+  }
+
+  lines
+}
+
+test "every short line is quoted as the model says" {
+  (alphabet, size) = each((`a1 #"`, 6), (`a"“”„«»「」`, 4), ("a #'‘’", 5), ("1 '\"\u{301}", 5))
+  for chars in all_lines(alphabet, size) {
+    expect (chars, quoted_chars(chars)) == (chars, model(chars))
+  }
+}
+
+const marks = "aé1 \u{a0}#\u{301}\"“”„«»「」'‘’".char_list()
+type Mark = Size where it < marks.size
+
+test "a long line is quoted as the model says" (picks: List<Mark>) {
+  chars = picks.map(pick => marks[pick])
+  expect quoted_chars(chars) == model(chars)
+}
+
+// NOTES.md's rules, as a search for the end of each quotation. It knows only this file's letters.
+fn model(chars: [Char]) -> List<Bool> {
+  var quotations = List<(Size, Size)>(), at = 0
+  while at < chars.size {
+    end = end_of_double(chars, at)
+    if end is some(last) { quotations.push((at, last)) }
+    at = (end else at) + 1
+  }
+
+  at = 0
+  while at < chars.size {
+    end = end_of_single(chars, at)
+    if end is some(last) { quotations.push((at, last)) }
+    at = if end is some(last) and begins_word(chars, last) { last } else { (end else at) + 1 }
+  }
+
+  List.filled_by(chars.size, index => quotations.any(((first, last)) => first <= index <= last))
+}
+
+fn end_of_double(chars: [Char], first: Size) -> Size? {
+  closing = "\"”“»」".char_list()[try "\"“„«「".char_list().find(chars[first])]
+  if chars[first] == '"' and chars.get(first - 1) == '1' and not is_in_word(chars.get(first + 1)) {
+    return none
+  }
+
+  var at = first + 1
+  while at < chars.size and chars[at] != closing { at = (end_of_double(chars, at) else at) + 1 }
+  min(at, chars.size - 1)
+}
+
+fn end_of_single(chars: [Char], first: Size) -> Size? {
+  before = chars[..first].filter(char => char != '\u{301}')
+  if chars[first] is not '\'' | '‘' or is_in_word(before.last()) { return none }
+  for at in first + 1..chars.size {
+    if chars[at] is '\'' | '’' and not is_in_word(chars.get(at + 1)) { return at }
+  }
+
+  none
+}
+
+fn begins_word(chars: [Char], at: Size) -> Bool {
+  chars[at - 1] is ' ' | '\u{a0}' and (chars.get(at + 1) else ' ') is not ' ' | '\u{a0}'
+}
+
+fn is_in_word(char: Char?) -> Bool { char is some('a' | 'é' | '1') }
