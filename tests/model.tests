@@ -1,53 +1,114 @@
 // Compares the parser, as its users see it, with a model that tries every reading of a line.
 
-import quickentry { Field, Parser, Phrase, Span }
+import quickentry { Field, Match, Parser, Phrase, Span }
 
-type Letter = a | b | c
-type Letters = List<Letter> where 1 <= it.size <= 2
+// The words that a line is made of.
+table Token | lower: Str | upper: Str {
+  a         | "a"        | "A"
+  b         | "bé"       | "BÉ"
+  number    | "12"       | "12"
+}
+
+// The words that a pattern is made of.
+table Slot    | source: Str {
+  a           | "a"
+  b           | "bé"
+  number      | "12"
+  letters     | "<letters>"
+  a_or_digits | "a|<digits>"
+  text        | "<text>"
+}
+
+table takes(slot: Slot, token: Token) -> Bool {
+  :a or :a_or_digits      | :a       => true
+  :b                      | :b       => true
+  :number or :a_or_digits | :number  => true
+  :letters                | :a or :b => true
+  :text                   | _        => true
+  _                       | _        => false
+}
+
+fn captures(slot: Slot, token: Token) -> Bool {
+  slot is :letters | :text or (slot is :a_or_digits and token is :number)
+}
+
+type Slots = List<Slot> where 1 <= it.size <= 2
+type Patterns = List<Slots> where 1 <= it.size <= 3
+type Cueing = no_cue | optional(Patterns) | needed(Patterns)
 type Points = u32 where it <= 3
-type Phrases = List<Letters> where 1 <= it.size <= 2
-type Cueing = no_cue | optional(Letters) | needed(Letters)
+type Refusal = nothing | first_pattern | uncued | word(Token)
 
-data Rule { phrases: Phrases, cueing: Cueing, score: Points, cue_score: Points, can_repeat: Bool }
+data Rule {
+  patterns: Patterns,
+  cueing: Cueing,
+  score: Points,
+  cue_score: Points,
+  can_repeat: Bool,
+  refusal: Refusal,
+}
+
 type Rules = List<Rule> where it.size <= 4
 
-type Marking = u8 where it <= 7
-data Typed { letter: Letter, marking: Marking }
+// Most words are plain, so that there are matches to compete.
+type Marking = u8 where it <= 15
+data Typed { token: Token, is_upper: Bool, marking: Marking }
 type Line = List<Typed> where it.size <= 7
 
-// Most words are plain, so that there are matches to compete.
-fn Typed.is_quoted(self) -> Bool { @marking == 6 }
-fn Typed.is_dismissed(self) -> Bool { @marking == 7 }
+fn Typed.is_quoted(self) -> Bool { @marking == 4 }
+fn Typed.is_dismissed(self) -> Bool { @marking == 5 }
+fn Typed.is_before_dismissed_space(self) -> Bool { @marking == 6 }
+fn Typed.has_bracket(self) -> Bool { @marking == 7 }
+fn Typed.has_comma(self) -> Bool { @marking == 8 }
+
+fn Typed.core(self) -> Text {
+  if @is_upper { @token.upper } else { @token.lower }
+}
 
 fn Typed.text(self) -> Text {
-  if @is_quoted() { "\"{@letter.name}\"" } else { "{@letter.name}" }
+  if @is_quoted() { return "\"{@core()}\"" }
+  if @has_bracket() { return "({@core()}" }
+  if @has_comma() { "{@core()}," } else { @core() }
 }
 
 // A rule's claim on the words from `first` up to `end`.
-data Pick { rule: Size, first: Size, end: Size, score: Int }
+data Pick { rule: Size, first: Size, end: Size, score: Int, phrase: Phrase }
 
 test "the parser gives the first of the best readings" (rules: Rules, line: Line) {
+  expect_model(rules, line)
+}
+
+// Alone and repeatable, a field has no rival to hide a match that it missed or made up.
+test "a lone field matches each stretch of a line as the model does" (rule: Rule, line: Line) {
+  for end in 1..=line.size {
+    for first in 0..end {
+      expect_model([Rule { ..rule, can_repeat: true }], line[first..end])
+    }
+  }
+}
+
+fn expect_model(rules: [Rule], line: [Typed]) {
   var text = "", spans = List<Span>(), dismissed = List<Span>()
   for word in line {
     span = Span { start: text.size, end: text.size + word.text().size }
     spans.push(span)
     if word.is_dismissed() { dismissed.push(span) }
+    if word.is_before_dismissed_space() {
+      dismissed.push(Span { start: span.end, end: span.end + 1 })
+    }
+
     text.add("{word.text()} ")
   }
 
   fields = List.filled_by(rules.size, index => as_field(index, rules[index]))
-  entry = Parser<Size>.new(fields).parse(text, dismissed)
+  entry = Parser<Phrase>.new(fields).parse(text, dismissed)
   picks = best_reading(rules, line, [], 0)
 
-  expect entry.matches.map(each => (each.field, each.span, each.score)) == picks.map(pick => {
-    (
-      "{pick.rule}",
-      Span { start: spans[pick.first].start, end: spans[pick.end - 1].end },
-      pick.score,
-    )
+  expect entry.matches == picks.map(pick => Match {
+    field: "{pick.rule}",
+    value: pick.phrase,
+    span: Span { start: spans[pick.first].start, end: spans[pick.end - 1].end },
+    score: pick.score,
   })
-
-  expect entry.matches.map(each => Int(each.value)) == picks.map(pick => pick.end - pick.first)
 
   var title = List<Text>()
   for at, word in line {
@@ -57,25 +118,35 @@ test "the parser gives the first of the best readings" (rules: Rules, line: Line
   expect entry.title == title.join(" ")
 }
 
-fn as_field(index: Size, rule: Rule) -> Field<Size> {
+fn as_field(index: Size, rule: Rule) -> Field<Phrase> {
   Field {
     name: "{index}",
-    patterns: rule.phrases.map(phrase => spelled(phrase)),
+    patterns: rule.patterns.map(pattern => spelled(pattern)),
     score: rule.score,
-    convert: count_words,
-    cues: match rule.cueing {
-      :no_cue => []
-      :optional(cue) | :needed(cue) => [spelled(cue)]
-    },
+    convert: convert(_, rule.refusal),
+    cues: rule.cues().map(cue => spelled(cue)),
     cue_score: rule.cue_score,
     needs_cue: rule.cueing is :needed(_),
     can_repeat: rule.can_repeat,
   }
 }
 
-fn spelled(letters: [Letter]) -> Text { letters.map(letter => letter.name).join(" ") }
+fn Rule.cues(self) -> List<Slots> {
+  if @cueing is :optional(cues) | :needed(cues) { cues } else { [] }
+}
 
-fn count_words(phrase: Phrase) -> Size? { phrase.cue.size + phrase.words.size }
+fn spelled(slots: [Slot]) -> Text { slots.map(slot => slot.source).join(" ") }
+
+fn convert(phrase: Phrase, refusal: Refusal) -> Phrase? {
+  is_refused = match refusal {
+    :nothing => false
+    :first_pattern => phrase.pattern == 0
+    :uncued => phrase.cue.is_empty()
+    :word(token) => phrase.words.has(token.lower)
+  }
+
+  if is_refused { none } else { phrase }
+}
 
 // Tries each way to go on from the word at `first`, in order of preference.
 fn best_reading(rules: [Rule], line: [Typed], picks: [Pick], first: Size) -> List<Pick> {
@@ -85,11 +156,12 @@ fn best_reading(rules: [Rule], line: [Typed], picks: [Pick], first: Size) -> Lis
   for end in reverse first + 1..line.size + 1 {
     for index, rule in rules {
       if not rule.can_repeat and picks.any(pick => pick.rule == index) { continue }
-      for score in scores_for(rule, line[first..end]) {
-        readings.push(
-          best_reading(rules, line, picks + [Pick { rule: index, first, end, score }], end)
-        )
-      }
+
+      // Of a rule's ways to take the same words, only the first of the best could be preferred.
+      ways = phrases_for(rule, line[first..end])
+      phrase = ways.sorted_by(way => -score_of(rule, way)).first() else continue
+      pick = Pick { rule: index, first, end, score: score_of(rule, phrase), phrase }
+      readings.push(best_reading(rules, line, picks + [pick], end))
     }
   }
 
@@ -102,20 +174,47 @@ fn best_reading(rules: [Rule], line: [Typed], picks: [Pick], first: Size) -> Lis
   best
 }
 
-// The score of each way in which the rule matches exactly these words.
-fn scores_for(rule: Rule, words: [Typed]) -> List<Int> {
-  var scores = List<Int>()
-  if words.any(word => word.is_quoted() or word.is_dismissed()) { return scores }
+fn score_of(rule: Rule, phrase: Phrase) -> Int {
+  if phrase.cue.is_empty() { rule.score } else { Int(rule.score) + rule.cue_score }
+}
 
-  letters = words.map(word => word.letter)
-  if rule.cueing is :optional(cue) | :needed(cue)
-      and rule.phrases.any(phrase => cue + phrase == letters) {
-    scores.push(Int(rule.score) + rule.cue_score)
+// Each way in which the rule matches exactly these words, in the order that it declares them.
+fn phrases_for(rule: Rule, words: [Typed]) -> List<Phrase> {
+  var phrases = List<Phrase>()
+  if words.any(word => word.is_quoted() or word.is_dismissed()) { return phrases }
+  if words[1..].any(word => word.has_bracket()) { return phrases }
+  if words[..words.size - 1].any(word => word.has_comma() or word.is_before_dismissed_space()) {
+    return phrases
   }
 
-  if rule.cueing is not :needed(_) and rule.phrases.any(phrase => phrase == letters) {
-    scores.push(rule.score)
+  var cues: List<List<Slot>> = rule.cues().map(cue => copy cue[..])
+  if rule.cueing is not :needed(_) { cues.push([]) }
+  for index, pattern in rule.patterns {
+    for cue in cues {
+      if phrase_for(index, cue, pattern, words) is some(phrase)
+          and convert(phrase, rule.refusal) is not none {
+        phrases.push(phrase)
+      }
+    }
   }
 
-  scores
+  phrases
+}
+
+fn phrase_for(index: Size, cue: [Slot], pattern: [Slot], words: [Typed]) -> Phrase? {
+  if cue.size + pattern.size != words.size { return none }
+
+  var phrase = Phrase { pattern: index, cue: [], words: [], captures: [] }
+  for at, slot in cue + pattern {
+    word = words[at]
+    if not takes(slot, word.token) { return none }
+    if at < cue.size {
+      phrase.cue.push(word.token.lower)
+    } else {
+      phrase.words.push(word.token.lower)
+      if captures(slot, word.token) { phrase.captures.push(word.core()) }
+    }
+  }
+
+  phrase
 }
