@@ -4,10 +4,28 @@ import ./span { Span }
 
 // No span is empty or lies inside an earlier one, so both their starts and their ends are in order.
 pub type Dismissals { spans: List<Span> }
+  claim are_staggered(@spans)
 
 pub fn Dismissals.new(dismissed: [Span]) -> Dismissals {
+  claim every span: Span {
+    result.touches(span) == dismissed.any(each => each.overlaps(span))
+  }
+
+  sorted = dismissed.sorted_by(each => each.start)
   var spans = List<Span>(), reached = 0
-  for each in dismissed.sorted_by(each => each.start) {
+  for at, each in sorted {
+    invariant are_staggered(spans)
+    invariant reached == if spans.is_empty() { 0 } else { spans[spans.size - 1].end }
+    invariant every kept in spans { sorted[..at].has(kept) }
+    invariant every kept in spans {
+      every later in at..sorted.size { kept.start <= sorted[later].start }
+    }
+
+    invariant every done in sorted[..at] {
+      done.start == done.end
+        or any kept in spans { kept.start <= done.start and done.end <= kept.end }
+    }
+
     if each.end > max(each.start, reached) {
       spans.push(each)
       reached = each.end
@@ -19,6 +37,20 @@ pub fn Dismissals.new(dismissed: [Span]) -> Dismissals {
 
 // Whether any byte of the span was dismissed.
 pub fn Dismissals.overlaps(self, span: Span) -> Bool {
+  claim result == @touches(span)
+
   next = @spans.partition_point(each => each.end <= span.start)
   next < @spans.size and @spans[next].overlaps(span)
+}
+
+pub spec fn Dismissals.touches(self, span: Span) -> Bool {
+  any each in @spans { each.overlaps(span) }
+}
+
+spec fn are_staggered(spans: [Span]) -> Bool {
+  (every each in spans { each.start < each.end }) and every j in 0..spans.size {
+    every i in 0..j {
+      spans[i].start <= spans[j].start and spans[i].end < spans[j].end
+    }
+  }
 }
