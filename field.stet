@@ -61,6 +61,7 @@ pub type Matcher<Value: Owned> {
   patterns: List<Pattern>,
   cues: List<Pattern>,
 }
+  claim are_compiled(@patterns, @field.patterns) and are_compiled(@cues, @field.cues)
 
 pub fn Matcher.new(take field: Field<Value>) -> Matcher<Value> fails FieldError {
   if field.patterns.is_empty() { fail :no_patterns(field.name) }
@@ -79,13 +80,42 @@ fn compile(name: Str, sources: [Text]) -> List<Pattern> fails FieldError {
 // Returns the matches that begin at the word at `first`, with or without a cue, in the order of
 // their patterns and then of their cues. There's a token for each word.
 pub fn Matcher.matches_at(self, first: Size, words: [Word], tokens: [Token]) -> List<Match<Value>> {
+  require first < tokens.size
   proved require are_in_order(words)
   claim every found in result { is_claimable(found.span, words) }
 
+  // They're all the matches that the field's declaration calls for, and no others.
+  claim @is_covered(result, first, words, tokens)
+  claim every found in result { @declares(found, first, words, tokens) }
+
   cues = @cues.filter_map(cue => cue.read(tokens[first..], :cue))
+  prove every cue in cues {
+    any each in @cues { each.read(tokens[first..], :cue) == cue }
+  }
+
+  prove every each in @cues {
+    if each.read(tokens[first..], :cue) is some(cue) { cues.has(cue) }
+  }
+
   var matches = List<Match<Value>>()
   for index in 0..@patterns.size {
-    for cue in cues {
+    invariant every found in matches { @declares(found, first, words, tokens) }
+    invariant every earlier in 0..index {
+      every cue in cues { @covers(matches, cue.words, earlier, first, words, tokens) }
+    }
+
+    invariant every earlier in 0..index {
+      @field.needs_cue or @covers(matches, [], earlier, first, words, tokens)
+    }
+
+    spec before = matches
+    for done, cue in cues {
+      invariant every found in matches { @declares(found, first, words, tokens) }
+      invariant before.is_prefix_of(matches)
+      invariant every other in cues[..done] {
+        @covers(matches, other.words, index, first, words, tokens)
+      }
+
       if @match_after(cue.words, index, first, words, tokens) is some(found) { matches.push(found) }
     }
 
@@ -109,6 +139,7 @@ fn Matcher.match_after(
 ) -> Match<Value>? {
   proved require are_in_order(words)
   claim if result is some(found) { is_claimable(found.span, words) }
+  claim identical(result, @declared_match(cue, index, first, words, tokens))
 
   role: Role = if cue.is_empty() { :whole } else { :after_cue }
   reading = try @patterns[index].read(tokens[first + cue.size..], role)
@@ -123,4 +154,93 @@ fn Matcher.match_after(
   value = try @field.convert(phrase)
   score = Int(@field.score) + if cue.is_empty() { 0 } else { Int(@field.cue_score) }
   Match { field: @field.name, value, span, score }
+}
+
+// The claims above are written in terms of these definitions.
+
+// Whether the field's declaration calls for this match, from the word at `first`. It may use any of
+// the patterns, after any of the cues, or after none if it doesn't need one.
+pub spec fn Matcher.declares(
+  self,
+  found: Match<Value>,
+  first: Size,
+  words: [Word],
+  tokens: [Token],
+) -> Bool {
+  first < tokens.size and any index in 0..@patterns.size {
+    (not @field.needs_cue and identical(@declared_match([], index, first, words, tokens), found))
+      or any each in @cues {
+        each.read(tokens[first..], :cue) is some(cue)
+          and identical(@declared_match(cue.words, index, first, words, tokens), found)
+      }
+  }
+}
+
+// Whether the list has every match that the declaration calls for from the word at `first`.
+pub spec fn Matcher.is_covered(
+  self,
+  matches: [Match<Value>],
+  first: Size,
+  words: [Word],
+  tokens: [Token],
+) -> Bool {
+  first >= tokens.size or every index in 0..@patterns.size {
+    (@field.needs_cue or @covers(matches, [], index, first, words, tokens))
+      and every each in @cues {
+        if each.read(tokens[first..], :cue) is some(cue) {
+          @covers(matches, cue.words, index, first, words, tokens)
+        }
+      }
+  }
+}
+
+spec fn Matcher.covers(
+  self,
+  matches: [Match<Value>],
+  cue: [Text],
+  index: Size,
+  first: Size,
+  words: [Word],
+  tokens: [Token],
+) -> Bool {
+  if @declared_match(cue, index, first, words, tokens) is some(wanted) {
+    any each in matches { identical(each, wanted) }
+  }
+}
+
+// A match covers just its cue and the words that the pattern reads after it, none of them quoted.
+// It has the field's name, its score and the value that its converter gives.
+spec fn Matcher.declared_match(
+  self,
+  cue: [Text],
+  index: Size,
+  first: Size,
+  words: [Word],
+  tokens: [Token],
+) -> Match<Value>? {
+  opaque
+
+  if index >= @patterns.size or first + cue.size > tokens.size { return none }
+  role: Role = if cue.size > 0 { :after_cue } else { :whole }
+  reading = try @patterns[index].read(tokens[first + cue.size..], role)
+  last = first + cue.size + reading.words.size - 1
+  if not (first <= last < words.size) or words[first..=last].any(word => word.is_quoted) {
+    return none
+  }
+
+  if words[first].span.start >= words[last].span.end { return none }
+
+  phrase = Phrase { pattern: index, cue, words: reading.words, captures: reading.captures }
+  Match {
+    field: @field.name,
+    value: try @field.convert(phrase),
+    span: Span { start: words[first].span.start, end: words[last].span.end },
+    score: if cue.size > 0 { Int(@field.score) + @field.cue_score } else { @field.score },
+  }
+}
+
+spec fn are_compiled(patterns: [Pattern], sources: [Text]) -> Bool {
+  patterns.size == sources.size and every index, source in sources {
+    Pattern.new(source) returns pattern and pattern == patterns[index]
+  }
 }

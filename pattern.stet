@@ -93,6 +93,8 @@ pub type Role = whole | cue | after_cue
 // Matches the pattern against the first of the tokens. Punctuation is ignored only at the outer
 // edges of the match, so that it doesn't run from one clause into the next.
 pub fn Pattern.read(self, tokens: [Token], role: Role) -> Reading? {
+  claim if result is some(reading) { reading.words.size == @words.size <= tokens.size }
+
   if tokens.size < @words.size { return none }
 
   var reading = Reading {}

@@ -48,11 +48,11 @@ pub fn Parser.new(take fields: List<Field<Value>>) -> Parser<Value> fails FieldE
 // spans, even by a space, though the same text may still match elsewhere in the line.
 pub fn Parser.parse<Value: Copy + Owned>(self, line: Str, dismissed: [Span] = []) -> Entry<Value> {
   spec typed = words.split(line)
-  spec offered = @find_matches(typed, dismissed)
+  spec tokens = tokens_of(typed)
 
-  // Each match is one that was found, and is made of whole words.
+  // Each match is made of whole words, and has the value and the score that its field declares.
   claim every each in result.matches {
-    words.is_claimable(each.span, typed) and any offer in offered { identical(each, offer) }
+    words.is_claimable(each.span, typed) and @declares(each, typed, tokens)
   }
 
   // No word serves two fields.
@@ -76,48 +76,93 @@ pub fn Parser.parse<Value: Copy + Owned>(self, line: Str, dismissed: [Span] = []
   }
 
   // Nor is a dismissed space between two words.
-  claim every each in result.matches {
-    every text in dismissed { not text.overlaps(each.span) }
-  }
+  claim every each in result.matches { not is_dismissed(each.span, dismissed) }
 
   // The title is exactly the unclaimed words, in order.
   claim result.title == unclaimed(typed, result.matches.map(each => each.span)).join(" ")
 
-  // No compatible set of the matches that were found scores higher.
-  claim every picks: List<Size> {
-    if picks.all(pick => pick < offered.size) and @fit_together(picks.map(pick => offered[pick])) {
-      picks.sum(pick => offered[pick].score) <= result.matches.sum(each => each.score)
+  // No compatible set scores higher, of all the matches that are declared and not dismissed.
+  claim every rivals: List<Match<Value>> {
+    if @fit_together(rivals) and every each in rivals {
+      @declares(each, typed, tokens) and not is_dismissed(each.span, dismissed)
+    } {
+      rivals.sum(each => each.score) <= result.matches.sum(each => each.score)
     }
   }
 
   claim terminates
 
   line_words = words.split(line)
-  matches = @best_of(@find_matches(line_words, dismissed))
+  matches = @best_of(@find_matches(line_words, tokens_of(line_words), dismissed))
   Entry { title: title_without(line_words, matches.map(each => each.span)), matches }
 }
 
 // Returns every match, in the order that settles ties: the earliest, then the longest, and then as
 // they were declared.
-fn Parser.find_matches(self, line_words: [Word], dismissed: [Span]) -> List<Match<Value>> {
+fn Parser.find_matches(
+  self,
+  line_words: [Word],
+  tokens: [Token],
+  dismissed: [Span],
+) -> List<Match<Value>> {
   proved require words.are_in_order(line_words)
   claim every each in result { words.is_claimable(each.span, line_words) }
   claim every each in result {
-    every text in dismissed { not text.overlaps(each.span) }
+    @declares(each, line_words, tokens) and not is_dismissed(each.span, dismissed)
+  }
+
+  claim every each: Match<Value> {
+    if @declares(each, line_words, tokens) and not is_dismissed(each.span, dismissed) {
+      is_listed(each, result)
+    }
   }
 
   claim are_sorted(result)
 
-  tokens = line_words.map(word => Token.new(word.text))
-  var found = List<Match<Value>>()
-  for first in 0..line_words.size {
-    for matcher in @matchers { found.append(matcher.matches_at(first, line_words, tokens)) }
-  }
-
+  var found = @all_matches(line_words, tokens)
   off_limits = Dismissals.new(dismissed)
   found.retain(each => not off_limits.overlaps(each.span))
   found.sort_by(each => (each.span.start, -each.span.end))
   found
+}
+
+// Returns the matches of every field at every word, whether or not they were dismissed.
+fn Parser.all_matches(self, line_words: [Word], tokens: [Token]) -> List<Match<Value>> {
+  proved require words.are_in_order(line_words)
+  claim every each in result { words.is_claimable(each.span, line_words) }
+  claim every each in result { @declares(each, line_words, tokens) }
+  claim every each: Match<Value> {
+    if @declares(each, line_words, tokens) { is_listed(each, result) }
+  }
+
+  var found = List<Match<Value>>()
+  for first in 0..line_words.size {
+    invariant every each in found { @declares(each, line_words, tokens) }
+    invariant every earlier in 0..first {
+      every other in @matchers { other.is_covered(found, earlier, line_words, tokens) }
+    }
+
+    for done, matcher in @matchers {
+      invariant every each in found { @declares(each, line_words, tokens) }
+      invariant every earlier in 0..first {
+        every other in @matchers { other.is_covered(found, earlier, line_words, tokens) }
+      }
+
+      invariant every other in @matchers[..done] {
+        other.is_covered(found, first, line_words, tokens)
+      }
+
+      found.append(matcher.matches_at(first, line_words, tokens))
+    }
+  }
+
+  found
+}
+
+fn tokens_of(line_words: [Word]) -> List<Token> {
+  claim result.size == line_words.size
+
+  line_words.map(word => Token.new(word.text))
 }
 
 fn Parser.best_of<Value: Copy + Owned>(self, found: [Match<Value>]) -> List<Match<Value>> {
@@ -130,6 +175,20 @@ fn Parser.best_of<Value: Copy + Owned>(self, found: [Match<Value>]) -> List<Matc
   claim every picks: List<Size> {
     if picks.all(pick => pick < found.size) and @fit_together(picks.map(pick => found[pick])) {
       picks.sum(pick => found[pick].score) <= result.sum(each => each.score)
+    }
+  }
+
+  claim every rivals: List<Match<Value>> {
+    if @fit_together(rivals) and every each in rivals { is_listed(each, found) } {
+      rivals.sum(each => each.score) <= result.sum(each => each.score)
+    }
+  } by {
+    if @fit_together(rivals) and every each in rivals { is_listed(each, found) } {
+      spec picks = positions_in(found, rivals)
+      prove picks.all(pick => pick < found.size)
+      prove every at, pick in picks { identical(found[pick], rivals[at]) }
+      prove @fit_together(picks.map(pick => found[pick]))
+      prove picks.sum(pick => found[pick].score) == rivals.sum(each => each.score)
     }
   }
 
@@ -167,6 +226,35 @@ fn title_without(line_words: [Word], claimed: [Span]) -> Text {
 }
 
 // The claims above are written in terms of these definitions.
+
+// Whether some field's declaration calls for this match, somewhere in the line.
+spec fn Parser.declares(self, found: Match<Value>, line_words: [Word], tokens: [Token]) -> Bool {
+  opaque
+
+  any first in 0..line_words.size {
+    any matcher in @matchers { matcher.declares(found, first, line_words, tokens) }
+  }
+}
+
+spec fn is_dismissed(span: Span, dismissed: [Span]) -> Bool {
+  dismissed.any(text => text.overlaps(span))
+}
+
+spec fn is_listed<Value>(wanted: Match<Value>, matches: [Match<Value>]) -> Bool {
+  any each in matches { identical(each, wanted) }
+}
+
+spec fn positions_in<Value>(found: [Match<Value>], wanted: [Match<Value>]) -> List<Size> {
+  require found.size <= Size.largest()
+  claim result.size == wanted.size
+  claim every at, one in wanted {
+    if is_listed(one, found) {
+      result[at] < found.size and identical(found[result[at]], one)
+    }
+  }
+
+  wanted.map(one => found.find_where(each => identical(each, one)) else 0)
+}
 
 spec fn unclaimed(line_words: [Word], claimed: [Span]) -> [Str] {
   line_words
