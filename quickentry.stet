@@ -47,6 +47,7 @@ pub fn Parser.new(take fields: List<Field<Value>>) -> Parser<Value> fails FieldE
 // To dismiss a match, parse again with its span in `dismissed`. No match overlaps one of those
 // spans, even by a space, though the same text may still match elsewhere in the line.
 pub fn Parser.parse<Value: Copy + Owned>(self, line: Str, dismissed: [Span] = []) -> Entry<Value> {
+  spec chars = line.char_list()
   spec typed = words.split(line)
   spec tokens = tokens_of(typed)
 
@@ -80,6 +81,13 @@ pub fn Parser.parse<Value: Copy + Owned>(self, line: Str, dismissed: [Span] = []
 
   // The title is exactly the unclaimed words, in order.
   claim result.title == unclaimed(typed, result.matches.map(each => each.span)).join(" ")
+
+  // Each character that was typed, apart from whitespace, is in a word.
+  claim every index, char in chars {
+    if not char.is_space() {
+      any word in typed { words.has_char(word.span, chars, index) }
+    }
+  }
 
   // No compatible set scores higher, of all the matches that are declared and not dismissed.
   claim every rivals: List<Match<Value>> {

@@ -4,6 +4,8 @@ import unicode
 
 // Says of each character whether it's quoted. The quotation marks themselves count as quoted.
 pub fn quoted_chars(chars: [Char]) -> List<Bool> {
+  claim result.size == chars.size
+
   var is_quoted = List.filled(chars.size, false)
   mark_double_quotes(chars, edit is_quoted)
   mark_single_quotes(chars, edit is_quoted)
