@@ -6,6 +6,7 @@ pub module
 import ./dismissals { Dismissals }
 import ./field { Matcher }
 import ./pattern { Token }
+import ./quotes
 import ./selection { Candidate }
 import ./span
 import ./words { Word }
@@ -76,7 +77,14 @@ pub fn Parser.parse<Value: Copy + Owned>(self, line: Str, dismissed: [Span] = []
     }
   }
 
-  // Nor is a dismissed space between two words.
+  // That includes what's plainly in quotes, judging by the line alone.
+  claim every index, char in chars {
+    if quotes.is_in_quotes(chars, index) and not char.is_space() {
+      every each in result.matches { not words.has_char(each.span, chars, index) }
+    }
+  }
+
+  // No match runs across a dismissed space either.
   claim every each in result.matches { not is_dismissed(each.span, dismissed) }
 
   // The title is exactly the unclaimed words, in order.

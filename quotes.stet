@@ -5,6 +5,9 @@ import unicode
 // Says of each character whether it's quoted. The quotation marks themselves count as quoted.
 pub fn quoted_chars(chars: [Char]) -> List<Bool> {
   claim result.size == chars.size
+  claim every at in 0..chars.size {
+    if is_in_quotes(chars, at) { result[at] }
+  }
 
   var is_quoted = List.filled(chars.size, false)
   mark_double_quotes(chars, edit is_quoted)
@@ -23,8 +26,30 @@ table closing_mark(opening: Char) -> Char? {
 
 // A quotation that's never closed runs to the end of the line, since the user is still typing it.
 fn mark_double_quotes(chars: [Char], edit is_quoted: [Bool]) {
+  require is_quoted.size == chars.size
+  claim every at in 0..chars.size {
+    if is_in_double_quotes(chars, at) { is_quoted[at] }
+  }
+
   var awaited = List<Char>()
   for at, char in chars {
+    invariant every done in 0..at {
+      if is_in_double_quotes(chars, done) { is_quoted[done] }
+    }
+
+    invariant if is_unclosed(chars[..at], '«', '»') { awaited.has('»') }
+    invariant if is_unclosed(chars[..at], '「', '」') { awaited.has('」') }
+    invariant if is_unclosed(chars[..at], '„', '“') { awaited.has('“') }
+    invariant chars[..at].has('„') or not awaited.has('“')
+    invariant if is_unclosed(chars[..at], '“', '”') and not chars[..at].has('„') {
+      awaited.has('”')
+    }
+
+    invariant every each in awaited { each is '"' | '”' | '“' | '»' | '」' }
+    invariant if not may_have_inches(chars[..at]) {
+      awaited.count_of('"') % 2 == chars[..at].count_of('"') % 2
+    }
+
     if awaited.last() == char {
       is_quoted[at] = true
       _ = awaited.pop()
@@ -41,8 +66,29 @@ fn is_inches(chars: [Char], at: Size) -> Bool {
 
 // The same marks are apostrophes, so they only quote in a pair, at the outer edges of words.
 fn mark_single_quotes(chars: [Char], edit is_quoted: [Bool]) {
+  require is_quoted.size == chars.size
+  claim every at in 0..chars.size {
+    if (old is_quoted)[at] or is_in_single_quotes(chars, at) { is_quoted[at] }
+  }
+
   var opened_at: Size? = none
   for at, char in chars {
+    invariant every index in 0..chars.size {
+      if (old is_quoted)[index] { is_quoted[index] }
+    }
+
+    invariant every first in 0..at {
+      if opens_single(chars, first) {
+        (opened_at is some(start) and start <= first) or any last in first + 1..at {
+          closes_single(chars, last) and every index in first..=last { is_quoted[index] }
+        }
+      }
+    }
+
+    invariant if opened_at is some(start) {
+      start < at and every index in start + 1..at { not closes_single(chars, index) }
+    }
+
     if opened_at is some(start) {
       if char is '\'' | '’' and not is_wordy(chars.get(at + 1)) {
         for edit flag in is_quoted[start..=at] { flag = true }
@@ -68,4 +114,56 @@ fn follows_wordy(chars: [Char], at: Size) -> Bool {
 
 fn is_wordy(char: Char?) -> Bool {
   char is some(c) and (unicode.is_letter(c) or unicode.is_digit(c))
+}
+
+// The claims above are written in terms of these definitions.
+
+// Whether a character is plainly in quotes. This leaves out the marks that might mean something
+// else, such as a " after a digit.
+pub spec fn is_in_quotes(chars: [Char], at: Size) -> Bool {
+  at < chars.size and (is_in_double_quotes(chars, at) or is_in_single_quotes(chars, at))
+}
+
+spec fn is_in_double_quotes(chars: [Char], at: Size) -> Bool {
+  before = chars[..min(at, chars.size)]
+  (before.count_of('"') % 2 == 1 and not may_have_inches(before))
+    or (is_unclosed(before, '“', '”') and not before.has('„'))
+    or is_unclosed(before, '„', '“')
+    or is_unclosed(before, '«', '»')
+    or is_unclosed(before, '「', '」')
+}
+
+spec fn may_have_inches(chars: [Char]) -> Bool {
+  any at in 1..chars.size { chars[at] == '"' and chars[at - 1] is '0'..='9' }
+}
+
+// Whether the last of these two marks in the text is the opening one.
+spec fn is_unclosed(chars: [Char], opening: Char, closing: Char) -> Bool {
+  if chars.size == 0 { return false }
+  last = chars[chars.size - 1]
+  last == opening or (last != closing and is_unclosed(chars[..chars.size - 1], opening, closing))
+}
+
+// Whether it's between a single mark that starts a word and the next one that could end a word.
+spec fn is_in_single_quotes(chars: [Char], at: Size) -> Bool {
+  any first in 0..at {
+    opens_single(chars, first) and any last in at..chars.size {
+      closes_single(chars, last)
+        and every index in first + 1..last { not closes_single(chars, index) }
+    }
+  }
+}
+
+spec fn opens_single(chars: [Char], at: Size) -> Bool {
+  at + 1 < chars.size
+    and chars[at] is '\'' | '‘'
+    and (at == 0 or chars[at - 1].is_space())
+    and not chars[at + 1].is_space()
+}
+
+spec fn closes_single(chars: [Char], at: Size) -> Bool {
+  at < chars.size
+    and chars[at] is '\'' | '’'
+    and (at + 1 == chars.size
+      or not (unicode.is_letter(chars[at + 1]) or unicode.is_digit(chars[at + 1])))
 }
