@@ -93,40 +93,77 @@ test "a long word that almost matches doesn't make the matcher backtrack" {
   expect captured("<text>-<text>-<text>-<text>x", "-".repeat(20_000)) == "no match"
 }
 
-type Piece = a | one | digits | letters | text
+type Piece = a | one | point | bracket | digits | number | letters | text
 type Pieces = List<Piece> where 1 <= it.size <= 4
-type Key = a | one | dash
+type Key = a | one | dash | capital | point | bracket
 type Keys = List<Key> where 1 <= it.size <= 7
 
 test "a word is read as plain backtracking reads it" (pieces: Pieces, keys: Keys) {
+  expect_backtracking(pieces, keys)
+}
+
+// Generated words seldom fit their patterns, so these are all tried.
+test "each short word is read as plain backtracking reads it" {
+  pieces: List<Piece> = [each(Piece.all), each(Piece.all)]
+  for a in Key.all {
+    for b in Key.all {
+      for c in Key.all {
+        for size in 1..=2 {
+          expect_backtracking(pieces[..size], [a, b, c])
+          expect_backtracking(pieces[..size], [a, :one, b, c])
+        }
+      }
+    }
+  }
+}
+
+fn expect_backtracking(pieces: [Piece], keys: [Key]) {
   source = pieces
     .map(piece => match piece {
       :a => "a"
       :one => "1"
-      :digits | :letters | :text => "<{piece.name}>"
+      :point => "."
+      :bracket => "("
+      :digits | :number | :letters | :text => "<{piece.name}>"
     })
     .join("")
-  word = keys.map(key => ["a", "1", "-"][Int(key)]).join("")
-  expect reading_of(source, word)?.captures == backtrack(pieces, word)
+  word = keys.map(key => ["a", "1", "-", "A", ".", "("][Int(key)]).join("")
+
+  // Leading brackets and final points are ignored, unless they're all that there is.
+  var start = 0, end = word.size
+  while word.get(start) == '(' { start += 1 }
+  while word.get(end - 1) == '.' { end -= 1 }
+  core = if start < end { (start, end) } else { (0, word.size) }
+
+  var expected: List<Text>? = none
+  for first in 0..=core.0 {
+    expected = expected else backtrack(pieces, word, first, core)
+  }
+
+  expect (source, word, reading_of(source, word)?.captures) == (source, word, expected)
 }
 
-fn backtrack(pieces: [Piece], word: Str) -> List<Text>? {
-  piece = pieces.first() else return if word.is_empty() { some(List<Text>()) } else { none }
-  for size in reverse 1..word.size + 1 {
-    taken = word[..size]
+fn backtrack(pieces: [Piece], word: Str, at: Int, core: (Int, Int)) -> List<Text>? {
+  piece = pieces.first() else return if at >= core.1 { some(List<Text>()) } else { none }
+  is_literal = piece is :a | :one | :point | :bracket
+  for end in reverse at + 1..word.size + 1 {
+    taken = word[at..end]
     does_fit = match piece {
-      :a => taken == "a"
+      :a => taken == "a" or taken == "A"
       :one => taken == "1"
-      :digits => taken == "1".repeat(size)
-      :letters => taken == "a".repeat(size)
+      :point => taken == "."
+      :bracket => taken == "("
+      :digits => taken == "1".repeat(taken.size)
+      :number => word.replace("1.1", "111").replace("1.1", "111")[at..end] == "1".repeat(taken.size)
+      :letters => taken.lower_ascii() == "a".repeat(taken.size)
       :text => true
     }
 
-    if does_fit and backtrack(pieces[1..], word[size..]) is some(rest) {
-      var captures = List<Text>()
-      if piece is not :a | :one { captures.push(taken) }
-      return captures + rest
-    }
+    if not does_fit or not (is_literal or (core.0 <= at and end <= core.1)) { continue }
+    rest = backtrack(pieces[1..], word, end, core) else continue
+    var captures = List<Text>()
+    if not is_literal { captures.push(taken) }
+    return captures + rest
   }
 
   none
