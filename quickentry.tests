@@ -133,6 +133,15 @@ fn phrases(field: Field<Phrase>, line: Str) -> List<Phrase> {
   Parser<Phrase>.new([field]).parse(line).matches.map(each => each.value)
 }
 
+test "a cue adds 1 unless the field says otherwise" {
+  expect expenses().parse("at noon").matches.map(each => each.score) == [4]
+}
+
+test "a converter gets the whole of a long word" {
+  name = "é".repeat(5000)
+  expect phrases(plain("tag", ["#<text>"]), "#{name}").map(phrase => phrase.captures) == [[name]]
+}
+
 test "a tie goes to the field that was declared first" {
   parser = Parser<Phrase>.new([plain("z", ["x", "<text>"]), plain("a", ["<digits>"])])
   expect parser.parse("12").matches.map(each => each.field) == ["z"]

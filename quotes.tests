@@ -15,6 +15,7 @@ test mask {
   `«a” b» c`    => "######.."
   `('a b') c`   => ".#####..."
   `90's a' b`   => "........."
+  `٩'s a' b`    => "........"
   `'a '90 b' c` => "#########.."
   `’a b’ ‘c d‘` => "..........."
 }
