@@ -14,13 +14,10 @@ pub fn Dismissals.new(dismissed: [Span]) -> Dismissals {
   sorted = dismissed.sorted_by(each => each.start)
   var spans = List<Span>(), reached = 0
   for at, each in sorted {
-    invariant are_staggered(spans)
     invariant reached == if spans.is_empty() { 0 } else { spans[spans.size - 1].end }
     invariant every kept in spans { sorted[..at].has(kept) }
-    invariant every kept in spans {
-      every later in at..sorted.size { kept.start <= sorted[later].start }
-    }
 
+    // A span is only dropped if it's empty or one that was kept has all its bytes.
     invariant every done in sorted[..at] {
       done.start == done.end
         or any kept in spans { kept.start <= done.start and done.end <= kept.end }

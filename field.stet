@@ -89,17 +89,12 @@ pub fn Matcher.matches_at(self, first: Size, words: [Word], tokens: [Token]) -> 
   claim every found in result { @declares(found, first, words, tokens) }
 
   cues = @cues.filter_map(cue => cue.read(tokens[first..], :cue))
-  prove every cue in cues {
-    any each in @cues { each.read(tokens[first..], :cue) == cue }
-  }
-
-  prove every each in @cues {
-    if each.read(tokens[first..], :cue) is some(cue) { cues.has(cue) }
-  }
-
   var matches = List<Match<Value>>()
   for index in 0..@patterns.size {
+    // Nothing undeclared has been listed.
     invariant every found in matches { @declares(found, first, words, tokens) }
+
+    // Each earlier pattern has been tried after every cue, and without one.
     invariant every earlier in 0..index {
       every cue in cues { @covers(matches, cue.words, earlier, first, words, tokens) }
     }
@@ -110,7 +105,6 @@ pub fn Matcher.matches_at(self, first: Size, words: [Word], tokens: [Token]) -> 
 
     spec before = matches
     for done, cue in cues {
-      invariant every found in matches { @declares(found, first, words, tokens) }
       invariant before.is_prefix_of(matches)
       invariant every other in cues[..done] {
         @covers(matches, other.words, index, first, words, tokens)

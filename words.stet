@@ -48,12 +48,9 @@ pub fn split(line: Str) -> List<Word> {
   for index, char in chars {
     invariant 0 <= start <= end <= at
     invariant every word in words { word.span.end <= start }
-    invariant every word in words {
-      word.span.end <= line.size and word.text.bytes == line.bytes[word.span.start..word.span.end]
-    }
-
     invariant at == offset(chars, index)
-    invariant every done in 0..index { offset(chars, done) + chars[done].utf8_size() <= at }
+
+    // Each character so far is in a finished word or the current one, unless it's a space.
     invariant every done in 0..index {
       if not chars[done].is_space() {
         (has_char(Span { start, end }, chars, done) and (has_quote or not is_quoted[done]))
@@ -77,11 +74,6 @@ pub fn split(line: Str) -> List<Word> {
     }
 
     invariant if has_quote { has_marked_char(Span { start, end }, chars, is_quoted) }
-    invariant every word in words {
-      if word.is_quoted { has_marked_char(word.span, chars, is_quoted) }
-    }
-
-    invariant every word in words { follows_space(chars, word.span.start) }
 
     if not char.is_space() {
       if start == end { start = at }
