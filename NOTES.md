@@ -30,9 +30,11 @@ SPEC.md is silent on these. Each has the answer that the package gives today.
 - A double quotation that isn't closed runs to the end of the line. A `"` that ends a number, as in
   `27" screen`, doesn't open one.
 - Single marks quote only in a pair, from one that follows no letter or digit to the first that no
-  letter or digit follows. If that one starts a word, as in `'til '#1 at noon'`, it also opens a pair.
+  letter or digit follows. An accented letter is a letter, however it was typed. If the closing mark is a
+  `'` that starts a word, as in `'til '#1 at noon'`, it also opens a pair.
 - A dismissed span may be anywhere, even past the end of the line. An empty one dismisses nothing.
 - Text that's typed inside a dismissed span joins it. Text that's typed at its edge doesn't.
+- An edit can't push a dismissed span past `Size.largest()`. It stops there.
 - Accents count in matching, but not whether they were typed as one character or two. A converter
   gets them composed (NFC).
 - A word is read by the first of its spellings that fits. If the converter refuses that reading, the

@@ -91,23 +91,43 @@ Spans count bytes of UTF-8. As the user goes on typing, keep the dismissals on t
 that the edit replaced and `new_size` is the size of what went in.
 
 ## Cost
-The answer is always exact. Time and memory grow in step with the line, but can double with each
-single-valued field that has several matches in it. An everyday line takes about 25 µs, and a
-megabyte with five such fields about 1.5 s. Twelve such fields in a short line take 0.2 s, and twenty
-take 3 s and 600 MB. So if you parse strangers' input, keep to a few fields and limit its length.
+The answer is always exact. Time and memory grow roughly in step with the line plus the number of
+dismissals, but can double with each single-valued field that has several matches in the line. An
+everyday line takes about 25 µs, and a megabyte with five such fields about 1.5 s. Twelve such fields
+in a short line take 0.2 s, and twenty take 3 s and 600 MB. So if you parse strangers' input, keep to
+a few fields and limit its length.
 
 ## What's proved
 For any fields, line and dismissals, when `parse` returns:
+- Every character but whitespace is in a word. Words part only at whitespace, and always at
+  whitespace that wasn't found to be quoted.
 - No word serves two fields, and each match is made of whole words.
 - A single-valued field is filled at most once.
-- No match takes a dismissed word, or a word that was found to be quoted.
+- No match takes a dismissed word or space, or a word that was found to be quoted.
 - The title is exactly the words that no match took, in their order, joined by spaces.
-- No compatible set of the matches that were found scores higher.
+- Each match is one that its field declares. It covers the words that one of the field's patterns
+  reads, after one of its cues, or after none if it doesn't need one. It has the declared score, and
+  the value that the converter gave.
+- No compatible set scores higher, of all the matches that the fields declare on words that aren't
+  dismissed or found to be quoted. So no field, pattern, cue or place in the line is overlooked.
+- No match takes text that's plainly in quotes. That means text:
+  - after an odd number of `"`, if none of them follows a digit
+  - from a `«`, `「` or `„` to its next closing mark or the end of the line, and likewise from a `“`
+    if there's no `„` earlier in the line
+  - from a `'` or `‘` that starts a word to the next `'` or `’` that no letter or digit follows
 
-It's also proved that `parse` comes to an end if your converters do, and that `after_edit` keeps
-exactly the same surviving bytes dismissed. The proofs are checked for the value types that this
-folder uses.
+It's also proved that `parse` comes to an end if your converters do. `after_edit` never panics, keeps
+exactly the same surviving bytes dismissed, and adds new ones only if the span goes on at both sides
+of the edit. The proofs are checked for the value types and converters that this folder uses.
 
-Finding where words and quotations begin and end, matching patterns and cues, scoring each match and
-settling ties are only tested, in part against a model that tries every reading of a line. That
-`parse` never panics is only tested too, and a panic in your converter passes through it.
+## What's only tested
+- **What one pattern reads at one place.** The proofs take that as given, so its syntax,
+  placeholders, case, accents and punctuation rest on examples, and on a backtracking model of a word.
+- **The other quotations,** such as one after `27"`, and that nothing else is taken for one. They're
+  compared with a model, on every short line of a few alphabets and on generated long ones.
+- **Ties.** The whole parser is compared with a model that tries every reading of a line, with
+  placeholders, several cues, converters that refuse, punctuation, quotes and dismissals.
+- **Which declarations `Parser.new` accepts.**
+- **That `parse` doesn't panic.** Some of its indexes and sums are checked as it runs. A panic in
+  your converter passes through it.
+- **Cost.** test/large.stet parses very large lines, and fails if dismissals slow one tenfold.
