@@ -101,6 +101,16 @@ test "a pattern can spell out the punctuation after a cue" {
     == [Phrase { pattern: 0, cue: ["in"], words: ["(12)"], captures: ["12"] }]
 }
 
+test "a quotation stays in the title, though a double mark before it is still open" {
+  line = each(
+    `2"x4 for "high noon party"`,
+    `½" bolt for ("high noon party")`,
+    `"see "high noon today" again"`,
+    `„tak” or “high noon party”`,
+  )
+  expect outline(line) == line
+}
+
 test "a field that needs a cue matches nothing without one" {
   expect outline("dinner hosting Sam") == "dinner [guest: hosting Sam]"
   expect outline("dinner Sam") == "dinner Sam"
