@@ -121,7 +121,28 @@ fn is_wordy(char: Char?) -> Bool {
 // Whether a character is plainly in quotes. This leaves out the marks that might mean something
 // else, such as a " after a digit.
 pub spec fn is_in_quotes(chars: [Char], at: Size) -> Bool {
-  at < chars.size and (is_in_double_quotes(chars, at) or is_in_single_quotes(chars, at))
+  at < chars.size
+    and (is_in_double_quotes(chars, at)
+      or follows_opening(chars, at, '"', '"')
+      or follows_opening(chars, at, '“', '”')
+      or is_in_single_quotes(chars, at))
+}
+
+// Whether a word began with the opening mark, and there's been no closing mark since. Nothing
+// earlier in the line can change what that means.
+spec fn follows_opening(chars: [Char], at: Size, opening: Char, closing: Char) -> Bool {
+  at <= chars.size and any first in 0..at {
+    chars[first] == opening
+      and is_before_word(chars, first)
+      and every index in first + 1..at { chars[index] != closing }
+  }
+}
+
+spec fn is_before_word(chars: [Char], at: Size) -> Bool {
+  at + 1 < chars.size
+    and (at == 0 or chars[at - 1].is_space())
+    and not chars[at + 1].is_space()
+    and chars[at + 1] is not '.' | ',' | ';' | ':' | '!' | '?' | '…' | ')' | ']'
 }
 
 spec fn is_in_double_quotes(chars: [Char], at: Size) -> Bool {

@@ -46,6 +46,81 @@ test "a long line is quoted as the model says" (picks: List<Mark>) {
   expect quoted_chars(chars) == model(chars)
 }
 
+table Pair | opening: Str | closing: Str {
+  straight | `"`          | `"`
+  curly    | "“"          | "”"
+  low      | "„"          | "“"
+  angle    | "«"          | "»"
+  corner   | "「"         | "」"
+}
+
+// Words with a mark that has no partner. Each may keep more in the title, but never less.
+table Stray | text: Str {
+  inches    | `27"`
+  lumber    | `2"x4`
+  fraction  | `½"`
+  polish    | "„a”"
+}
+
+table Start | before: Str | word: Str {
+  plain     | ""          | "a"
+  tag       | ""          | "#1"
+  bracket   | "("         | "a"
+  dots      | ""          | "...a"
+}
+
+table End | word: Str | after: Str {
+  plain   | "a"       | ""
+  number  | "1"       | ","
+  shout   | "a!"      | ")."
+}
+
+type Step = word | open(Pair, Start) | close(End) | stray(Stray)
+
+// A line that's written a word at a time, with a # in `meant` for each character that's quoted.
+data Draft { line: Text = "", meant: Text = "", open: List<Pair> = [], has_stray: Bool = false }
+
+fn Draft.write(edit self, text: Str) {
+  @line.add(text)
+  @meant.add((if @open.is_empty() { "." } else { "#" }).repeat(text.char_count()))
+}
+
+fn Draft.play(edit self, step: Step) {
+  match step {
+    :word => @write(" Sam's")
+    :open(pair, start) => {
+      @write(" {start.before}")
+      @open.push(pair)
+      @write(pair.opening + start.word)
+    }
+    :close(end) => {
+      pair = @open.last() else return
+      @write(" {end.word}{pair.closing}")
+      _ = @open.pop()
+      @write(end.after)
+    }
+    :stray(stray) => {
+      if not @open.is_empty() { return }
+      @write(" {stray.text}")
+      @has_stray = true
+    }
+  }
+}
+
+// Unlike the model, this knows no rules. It only remembers what the writer put in quotes.
+test "what a writer quotes is quoted, however it's nested and whatever came before" (
+  steps: List<Step>,
+) {
+  var draft = Draft {}
+  for step in steps { draft.play(step) }
+  while not draft.open.is_empty() { draft.play(:close(:plain)) }
+
+  found = mask(draft.line)
+  for at, flag in draft.meant.bytes {
+    if flag == '#' or not draft.has_stray { expect (draft.line, found[at]) == (draft.line, flag) }
+  }
+}
+
 // NOTES.md's rules, as a search for the end of each quotation. It knows only this file's letters.
 fn model(chars: [Char]) -> List<Bool> {
   var quotations = List<(Size, Size)>(), at = 0
