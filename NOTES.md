@@ -29,6 +29,8 @@ SPEC.md is silent on these. Each has the answer that the package gives today.
 - A word that's partly quoted counts as quoted.
 - A double quotation that isn't closed runs to the end of the line. A `"` that ends a number, as in
   `27" screen`, doesn't open one.
+- A `"` or `“` at the front of a word never closes a quotation, but opens another inside it. The front
+  is after a space or a `( [ ¿ ¡`, if more than ignored punctuation follows.
 - Single marks quote only in a pair, from one that follows no letter or digit to the first that no
   letter or digit follows. An accented letter is a letter, however it was typed. If the closing mark is a
   `'` that starts a word, as in `'til '#1 at noon'`, it also opens a pair.

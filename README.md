@@ -112,6 +112,8 @@ For any fields, line and dismissals, when `parse` returns:
   dismissed or found to be quoted. So no field, pattern, cue or place in the line is overlooked.
 - No match takes text that's plainly in quotes. That means text:
   - after an odd number of `"`, if none of them follows a digit
+  - from a `"` or `“` that starts a word to its next closing mark or the end of the line, whatever
+    came before it, unless whitespace or ignored punctuation follows the mark
   - from a `«`, `「` or `„` to its next closing mark or the end of the line, and likewise from a `“`
     if there's no `„` earlier in the line
   - from a `'` or `‘` that starts a word to the next `'` or `’` that no letter or digit follows

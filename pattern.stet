@@ -1,6 +1,7 @@
 // Word patterns, such as "<digits>:<digits> am|pm". README.md gives their syntax.
 
 import unicode
+import ./punctuation
 
 type Placeholder = digits | number | letters | text
 
@@ -72,9 +73,8 @@ pub type Token { chars: List<Char>, core_start: Size, core_end: Size }
 
 pub fn Token.new(word: Str) -> Token {
   chars = unicode.nfc(word).char_list()
-  core_start = chars.find_where(char => char is not '(' | '[' | '¿' | '¡') else 0
-  last =
-    chars.find_last_where(char => char is not '.' | ',' | ';' | ':' | '!' | '?' | '…' | ')' | ']')
+  core_start = chars.find_where(char => not punctuation.is_leading(char)) else 0
+  last = chars.find_last_where(char => not punctuation.is_trailing(char))
 
   // A word such as "!!" is all punctuation, so none of it is ignored.
   if last is some(at) and core_start <= at {

@@ -1,6 +1,7 @@
 // Finds the quoted parts of a line.
 
 import unicode
+import ./punctuation
 
 // Says of each character whether it's quoted. The quotation marks themselves count as quoted.
 pub fn quoted_chars(chars: [Char]) -> List<Bool> {
@@ -45,12 +46,15 @@ fn mark_double_quotes(chars: [Char], edit is_quoted: [Bool]) {
       awaited.has('”')
     }
 
+    invariant if follows_opening(chars, at, '"', '"') { awaited.has('"') }
+    invariant if follows_opening(chars, at, '“', '”') { awaited.has('”') }
     invariant every each in awaited { each is '"' | '”' | '“' | '»' | '」' }
     invariant if not may_have_inches(chars[..at]) {
       awaited.count_of('"') % 2 == chars[..at].count_of('"') % 2
     }
 
-    if awaited.last() == char {
+    // A " or a “ can also open a quotation, and does so before a word even if it's awaited.
+    if awaited.last() == char and not (char is '"' | '“' and leads_word(chars, at)) {
       is_quoted[at] = true
       _ = awaited.pop()
     } else {
@@ -58,6 +62,14 @@ fn mark_double_quotes(chars: [Char], edit is_quoted: [Bool]) {
       if not awaited.is_empty() { is_quoted[at] = true }
     }
   }
+}
+
+// Whether a mark is at the front of a word that has more than punctuation, unlike the last one in
+// `" Le Monde ",`.
+fn leads_word(chars: [Char], at: Size) -> Bool {
+  (at == 0 or chars[at - 1].is_space() or punctuation.is_leading(chars[at - 1]))
+    and chars[at + 1..].first_where(char => not punctuation.is_trailing(char)) is some(next)
+    and not next.is_space()
 }
 
 fn is_inches(chars: [Char], at: Size) -> Bool {
@@ -121,11 +133,22 @@ fn is_wordy(char: Char?) -> Bool {
 // Whether a character is plainly in quotes. This leaves out the marks that might mean something
 // else, such as a " after a digit.
 pub spec fn is_in_quotes(chars: [Char], at: Size) -> Bool {
-  at < chars.size
-    and (is_in_double_quotes(chars, at)
-      or follows_opening(chars, at, '"', '"')
-      or follows_opening(chars, at, '“', '”')
-      or is_in_single_quotes(chars, at))
+  at < chars.size and (is_in_double_quotes(chars, at) or is_in_single_quotes(chars, at))
+}
+
+spec fn is_in_double_quotes(chars: [Char], at: Size) -> Bool {
+  before = chars[..min(at, chars.size)]
+  (before.count_of('"') % 2 == 1 and not may_have_inches(before))
+    or (is_unclosed(before, '“', '”') and not before.has('„'))
+    or follows_opening(chars, at, '"', '"')
+    or follows_opening(chars, at, '“', '”')
+    or is_unclosed(before, '„', '“')
+    or is_unclosed(before, '«', '»')
+    or is_unclosed(before, '「', '」')
+}
+
+spec fn may_have_inches(chars: [Char]) -> Bool {
+  any at in 1..chars.size { chars[at] == '"' and chars[at - 1] is '0'..='9' }
 }
 
 // Whether a word began with the opening mark, and there's been no closing mark since. Nothing
@@ -143,19 +166,6 @@ spec fn is_before_word(chars: [Char], at: Size) -> Bool {
     and (at == 0 or chars[at - 1].is_space())
     and not chars[at + 1].is_space()
     and chars[at + 1] is not '.' | ',' | ';' | ':' | '!' | '?' | '…' | ')' | ']'
-}
-
-spec fn is_in_double_quotes(chars: [Char], at: Size) -> Bool {
-  before = chars[..min(at, chars.size)]
-  (before.count_of('"') % 2 == 1 and not may_have_inches(before))
-    or (is_unclosed(before, '“', '”') and not before.has('„'))
-    or is_unclosed(before, '„', '“')
-    or is_unclosed(before, '«', '»')
-    or is_unclosed(before, '「', '」')
-}
-
-spec fn may_have_inches(chars: [Char]) -> Bool {
-  any at in 1..chars.size { chars[at] == '"' and chars[at - 1] is '0'..='9' }
 }
 
 // Whether the last of these two marks in the text is the opening one.

@@ -13,6 +13,10 @@ test mask {
   `“a 5" b” c`  => "########.."
   `a” b» c」 d` => ".........."
   `«a” b» c`    => "######.."
+  `"a "b" c" d` => "#########.."
+  `" a ", b`    => "#####..."
+  `„ a “?) b`   => "#####...."
+  `«a »b c`     => "####..."
   `('a b') c`   => ".#####..."
   `90's a' b`   => "........."
   `٩'s a' b`    => "........"
@@ -147,7 +151,11 @@ fn end_of_double(chars: [Char], first: Size) -> Size? {
   }
 
   var at = first + 1
-  while at < chars.size and chars[at] != closing { at = (end_of_double(chars, at) else at) + 1 }
+  while at < chars.size
+      and (chars[at] != closing or (closing is '"' | '“' and begins_word(chars, at))) {
+    at = (end_of_double(chars, at) else at) + 1
+  }
+
   min(at, chars.size - 1)
 }
 
