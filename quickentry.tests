@@ -111,6 +111,11 @@ test "a quotation stays in the title, though a double mark before it is still op
   expect outline(line) == line
 }
 
+test "a single quotation goes on after one that's inside it" {
+  quoted = each("'rock 'n' roll noon show'", "‘see ‘Jaws’ noon or ‘Up’ today’")
+  expect outline("{quoted} 40") == "{quoted} [amount: 40]"
+}
+
 test "a field that needs a cue matches nothing without one" {
   expect outline("dinner hosting Sam") == "dinner [guest: hosting Sam]"
   expect outline("dinner Sam") == "dinner Sam"
