@@ -50,12 +50,14 @@ test "a long line is quoted as the model says" (picks: List<Mark>) {
   expect quoted_chars(chars) == model(chars)
 }
 
-table Pair | opening: Str | closing: Str {
-  straight | `"`          | `"`
-  curly    | "“"          | "”"
-  low      | "„"          | "“"
-  angle    | "«"          | "»"
-  corner   | "「"         | "」"
+table Pair     | opening: Str | closing: Str {
+  straight     | `"`          | `"`
+  curly        | "“"          | "”"
+  low          | "„"          | "“"
+  angle        | "«"          | "»"
+  corner       | "「"         | "」"
+  single       | "'"          | "'"
+  curly_single | "‘"          | "’"
 }
 
 // Words with a mark that has no partner. Each may keep more in the title, but never less.
