@@ -34,6 +34,8 @@ SPEC.md is silent on these. Each has the answer that the package gives today.
 - Single marks quote only in a pair, from one that follows no letter or digit to the first that no
   letter or digit follows. An accented letter is a letter, however it was typed. If the closing mark is a
   `'` that starts a word, as in `'til '#1 at noon'`, it also opens a pair.
+- Single marks at the front and the back of words also pair up as brackets do, so all of
+  `'rock 'n' roll show'` is quoted. One that's quoted and at the back of a word opens nothing.
 - A dismissed span may be anywhere, even past the end of the line. An empty one dismisses nothing.
 - Text that's typed inside a dismissed span joins it. Text that's typed at its edge doesn't.
 - An edit can't push a dismissed span past `Size.largest()`. It stops there.

@@ -11,6 +11,7 @@ pub fn quoted_chars(chars: [Char]) -> List<Bool> {
   }
 
   var is_quoted = List.filled(chars.size, false)
+  mark_nested_single_quotes(chars, edit is_quoted)
   mark_double_quotes(chars, edit is_quoted)
   mark_single_quotes(chars, edit is_quoted)
   is_quoted
@@ -109,9 +110,43 @@ fn mark_single_quotes(chars: [Char], edit is_quoted: [Bool]) {
         opened_at = if char == '\'' and starts_word(chars, at) { at } else { none }
       }
     } else if char is '\'' | '‘' and not follows_wordy(chars, at) {
-      opened_at = at
+      // In 'a 'b' c!', the last mark follows no letter, but has just ended a quotation.
+      if not (is_quoted[at] and trails_word(chars, at)) { opened_at = at }
     }
   }
+}
+
+// Single marks at the front and the back of words also pair up as brackets do, so that a quotation
+// goes on after one that's inside it.
+fn mark_nested_single_quotes(chars: [Char], edit is_quoted: [Bool]) {
+  require is_quoted.size == chars.size
+
+  var opened = List<Size>(), end_of = List.filled(chars.size, 0)
+  for at, char in chars {
+    if char is '\'' | '‘' and leads_word(chars, at) {
+      opened.push(at)
+    } else if char is '\'' | '’' and ends_word(chars, at) and opened.pop() is some(start) {
+      end_of[start] = at + 1
+    }
+  }
+
+  // Marking each pair by itself would take quadratic time on deep nests.
+  var quoted_until = 0
+  for at, end in end_of {
+    quoted_until = max(quoted_until, end)
+    if at < quoted_until { is_quoted[at] = true }
+  }
+}
+
+fn trails_word(chars: [Char], at: Size) -> Bool {
+  next = chars.get(at + 1) else ' '
+  ends_word(chars, at) and (next.is_space() or punctuation.is_trailing(next))
+}
+
+fn ends_word(chars: [Char], at: Size) -> Bool {
+  chars.get(at - 1) is some(previous)
+    and not previous.is_space()
+    and not is_wordy(chars.get(at + 1))
 }
 
 fn starts_word(chars: [Char], at: Size) -> Bool {

@@ -24,6 +24,10 @@ test mask {
   `’a b’ ‘c d‘` => "..........."
 }
 
+test "the mark that ends a nest of quotations doesn't begin another" {
+  expect mask("'a 'b' c!', d 'e'") == "##########....###"
+}
+
 // Every line of up to `size` of these characters.
 fn all_lines(alphabet: Str, size: Size) -> List<List<Char>> {
   var lines: List<List<Char>> = [[]]
@@ -36,7 +40,8 @@ fn all_lines(alphabet: Str, size: Size) -> List<List<Char>> {
 }
 
 test "every short line is quoted as the model says" {
-  (alphabet, size) = each((`a1 #"`, 6), (`a"“”„«»「」`, 4), ("a #'‘’", 5), ("1 '\"\u{301}", 5))
+  (alphabet, size) =
+    each((`a1 #"`, 6), (`a"“”„«»「」`, 4), ("a #'‘’", 5), ("a '", 9), ("1 '\"\u{301}", 5))
   for chars in all_lines(alphabet, size) {
     expect (chars, quoted_chars(chars)) == (chars, model(chars))
   }
@@ -136,9 +141,17 @@ fn model(chars: [Char]) -> List<Bool> {
     at = (end else at) + 1
   }
 
+  for first in 0..chars.size {
+    if end_of_nest(chars, first) is some(last) { quotations.push((first, last)) }
+  }
+
+  earlier = quotations
   at = 0
   while at < chars.size {
-    end = end_of_single(chars, at)
+    is_spent = earlier.any(((first, last)) => first <= at <= last)
+      and not follows_gap(chars, at)
+      and (chars.get(at + 1) else ' ') is ' ' | '\u{a0}'
+    end = if is_spent { none } else { end_of_single(chars, at) }
     if end is some(last) { quotations.push((at, last)) }
     at = if end is some(last) and begins_word(chars, last) { last } else { (end else at) + 1 }
   }
@@ -171,8 +184,29 @@ fn end_of_single(chars: [Char], first: Size) -> Size? {
   none
 }
 
+fn end_of_nest(chars: [Char], first: Size) -> Size? {
+  if chars[first] is not '\'' | '‘' or not begins_word(chars, first) { return none }
+
+  var depth = 0
+  for at in first..chars.size {
+    if chars[at] is '\'' | '‘' and begins_word(chars, at) {
+      depth += 1
+    } else if chars[at] is '\'' | '’'
+        and not follows_gap(chars, at)
+        and not is_in_word(chars.get(at + 1)) {
+      depth -= 1
+    }
+
+    if depth == 0 { return at }
+  }
+
+  none
+}
+
+fn follows_gap(chars: [Char], at: Size) -> Bool { at == 0 or chars[at - 1] is ' ' | '\u{a0}' }
+
 fn begins_word(chars: [Char], at: Size) -> Bool {
-  chars[at - 1] is ' ' | '\u{a0}' and (chars.get(at + 1) else ' ') is not ' ' | '\u{a0}'
+  follows_gap(chars, at) and (chars.get(at + 1) else ' ') is not ' ' | '\u{a0}'
 }
 
 fn is_in_word(char: Char?) -> Bool { char is some('a' | 'é' | '1') }
