@@ -41,6 +41,13 @@ test captured {
   "next\u{a0}week", "next week"               => ""
 }
 
+test "a number doesn't begin or end with a point or a comma" {
+  expect captured("<number><text>", "1.5") == "1|.5"
+  expect captured("<number><text>", "1,250,5") == "1,250|,5"
+  expect captured("<digits><number>", "1.5") == "no match"
+  expect captured("v1<number>", "v1.5") == "no match"
+}
+
 test "the words are in lower case, without the punctuation around the match" {
   expect reading_of("next <letters>", "(Next Friday),")?.words == ["next", "friday"]
 }
