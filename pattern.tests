@@ -118,6 +118,7 @@ test "each short word is read as plain backtracking reads it" {
         for size in 1..=2 {
           expect_backtracking(pieces[..size], [a, b, c])
           expect_backtracking(pieces[..size], [a, :one, b, c])
+          expect_backtracking(pieces[..size], [:one, :point, a, b, c])
         }
       }
     }
@@ -161,7 +162,7 @@ fn backtrack(pieces: [Piece], word: Str, at: Int, core: (Int, Int)) -> List<Text
       :point => taken == "."
       :bracket => taken == "("
       :digits => taken == "1".repeat(taken.size)
-      :number => word.replace("1.1", "111").replace("1.1", "111")[at..end] == "1".repeat(taken.size)
+      :number => taken.split('.').all(run => not run.is_empty() and run == "1".repeat(run.size))
       :letters => taken.lower_ascii() == "a".repeat(taken.size)
       :text => true
     }
