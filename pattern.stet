@@ -137,8 +137,8 @@ fn Token.read(self, spelling: Spelling, edges: Edges) -> Reading? {
   for index, part in spelling {
     part_start = at
     at += 1
-    if part is :placeholder(_) {
-      while can_finish[index][at] { at += 1 }
+    if part is :placeholder(kind) {
+      while can_finish[index][@resumes_at(kind, at)] { at = @resumes_at(kind, at) + 1 }
       captures.push(text_of(@chars[part_start..at]))
     }
   }
@@ -153,8 +153,8 @@ fn Token.finishing_table(self, spelling: Spelling, earliest_end: Size) -> List<L
   can_finish.push(List.filled_by(@chars.size + 1, at => at >= earliest_end))
   for index, part in reverse spelling {
     for at in reverse 0..@chars.size {
-      can_go_on =
-        can_finish[index + 1][at + 1] or (part is :placeholder(_) and can_finish[index][at + 1])
+      can_go_on = can_finish[index + 1][at + 1]
+        or (part is :placeholder(kind) and can_finish[index][@resumes_at(kind, at + 1)])
       can_finish[index][at] = can_go_on and @fits(part, at)
     }
   }
@@ -177,16 +177,18 @@ fn Token.fits(self, part: Part, at: Size) -> Bool {
   match part {
     :literal(folded) => unicode.fold_char(char) == folded
     :placeholder(_) if not (@core_start <= at < @core_end) => false
-    :placeholder(:digits) => @is_digit(at)
-    :placeholder(:number) =>
-      @is_digit(at) or (char is '.' | ',' and @is_digit(at - 1) and @is_digit(at + 1))
+    :placeholder(:digits | :number) => char is '0'..='9'
     :placeholder(:letters) =>
       unicode.is_letter(char) or unicode.category(char).label.starts_with("M")
     :placeholder(:text) => true
   }
 }
 
-fn Token.is_digit(self, at: Int) -> Bool { @chars.get(at) is some('0'..='9') }
+// Where a placeholder that has come as far as `at` looks for its next character. A number steps
+// over a point or a comma, so it only gets one that's between two of its own digits.
+fn Token.resumes_at(self, kind: Placeholder, at: Size) -> Size {
+  if kind is :number and @chars.get(at) is some('.' | ',') { at + 1 } else { at }
+}
 
 fn text_of(chars: [Char]) -> Text {
   var text = ""
