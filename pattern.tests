@@ -48,6 +48,11 @@ test "a number doesn't begin or end with a point or a comma" {
   expect captured("v1<number>", "v1.5") == "no match"
 }
 
+test "a keycap emoji has no letters in it" {
+  expect captured("<number><letters>", "1\u{fe0f}\u{20e3}") == "no match"
+  expect captured("#<letters>", "#\u{fe0f}\u{20e3}") == "no match"
+}
+
 test "the words are in lower case, without the punctuation around the match" {
   expect reading_of("next <letters>", "(Next Friday),")?.words == ["next", "friday"]
 }
