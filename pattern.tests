@@ -22,6 +22,7 @@ test captured {
   "<number>", "1..2"                          => "no match"
   "<number>", ".5"                            => "no match"
   "<letters>", "हिंदी"                         => "हिंदी"
+  "घर<letters>", "घरों"                        => "\u{94b}\u{902}"
   "<letters>", "r2d2"                         => "no match"
   "<letters>s", "Tuesdays"                    => "Tuesday"
   "<text>-<text>", "a-b-c"                    => "a-b|c"
@@ -51,6 +52,18 @@ test "a number doesn't begin or end with a point or a comma" {
 test "a keycap emoji has no letters in it" {
   expect captured("<number><letters>", "1\u{fe0f}\u{20e3}") == "no match"
   expect captured("#<letters>", "#\u{fe0f}\u{20e3}") == "no match"
+}
+
+test "each combining mark counts as a letter exactly if it's on one" {
+  (base, is_letter) = each(("", false), ("x1", false), ("x❤", false), ("xa", true), ("xक", true))
+  for code in 0..=0x10ffff {
+    mark = Char.of(u32(code)) else continue
+    if not unicode.category(mark).label.starts_with("M") { continue }
+    for word in ["{base}{mark}", "{base}{mark}{mark}"] {
+      expect (word, reading_of("<letters>", word) is not none) == (word, is_letter)
+      expect (word, reading_of("<text><letters>", word) is not none) == (word, is_letter)
+    }
+  }
 }
 
 test "the words are in lower case, without the punctuation around the match" {
