@@ -72,7 +72,7 @@ A pattern is one or more words, and matches whole words in any case.
 | `<digits> am\|pm` | Either spelling of the second word. A `\|` chooses within one word. |
 | `<digits>` | The digits 0 to 9 |
 | `<number>` | Digits, and any point or comma between two of them |
-| `<letters>` | Letters of any script |
+| `<letters>` | Letters of any script, with their accents |
 | `<text>` | Anything within the word |
 | `\<3` | A literal `<`. A backslash also escapes `\|` and itself. |
 

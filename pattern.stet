@@ -68,20 +68,32 @@ fn read_spellings(chars: [Char]) -> List<Spelling> fails Mistake {
 
 // A word of the line, ready to be matched. Its core is what's left without the punctuation that a
 // sentence puts around it, and is the only part that a placeholder can take.
-pub type Token { chars: List<Char>, core_start: Size, core_end: Size }
-  where core_start <= core_end <= chars.size
+pub type Token { chars: List<Char>, is_letter: List<Bool>, core_start: Size, core_end: Size }
+  where core_start <= core_end <= chars.size and is_letter.size == chars.size
 
 pub fn Token.new(word: Str) -> Token {
   chars = unicode.nfc(word).char_list()
+  is_letter = letters_in(chars)
   core_start = chars.find_where(char => not punctuation.is_leading(char)) else 0
   last = chars.find_last_where(char => not punctuation.is_trailing(char))
 
   // A word such as "!!" is all punctuation, so none of it is ignored.
   if last is some(at) and core_start <= at {
-    Token { chars, core_start, core_end: at + 1 }
+    Token { chars, is_letter, core_start, core_end: at + 1 }
   } else {
-    Token { chars, core_start: 0, core_end: chars.size }
+    Token { chars, is_letter, core_start: 0, core_end: chars.size }
   }
+}
+
+// A combining mark is part of a letter only if it's on one. Those in a keycap emoji aren't.
+fn letters_in(chars: [Char]) -> List<Bool> {
+  var is_letter = List.filled(chars.size, false), is_on_letter = false
+  for at, char in chars {
+    if not unicode.category(char).label.starts_with("M") { is_on_letter = unicode.is_letter(char) }
+    is_letter[at] = is_on_letter
+  }
+
+  is_letter
 }
 
 // What a pattern matched: each word in lower case, and each placeholder's text in its own case.
@@ -178,8 +190,7 @@ fn Token.fits(self, part: Part, at: Size) -> Bool {
     :literal(folded) => unicode.fold_char(char) == folded
     :placeholder(_) if not (@core_start <= at < @core_end) => false
     :placeholder(:digits | :number) => char is '0'..='9'
-    :placeholder(:letters) =>
-      unicode.is_letter(char) or unicode.category(char).label.starts_with("M")
+    :placeholder(:letters) => @is_letter[at]
     :placeholder(:text) => true
   }
 }
