@@ -157,6 +157,13 @@ test "a converter gets the whole of a long word" {
   expect phrases(plain("tag", ["#<text>"]), "#{name}").map(phrase => phrase.captures) == [[name]]
 }
 
+test "a converter gets a pattern's words as the pattern spells them" {
+  // The pattern has the micro sign, and the line has the Greek letter that looks the same.
+  dose = Field { ..plain("dose", ["<digits> mg|\u{b5}g"]), cues: ["dose"] }
+  expect phrases(dose, "doſe 50 \u{3bc}g")
+    == [Phrase { pattern: 0, cue: ["dose"], words: ["50", "\u{b5}g"], captures: ["50"] }]
+}
+
 test "a tie goes to the field that was declared first" {
   parser = Parser<Phrase>.new([plain("z", ["x", "<text>"]), plain("a", ["<digits>"])])
   expect parser.parse("12").matches.map(each => each.field) == ["z"]
