@@ -100,6 +100,14 @@ test "an accent counts, but not whether it's one character or two, in the patter
   expect captured("cafe", typed) == "no match"
 }
 
+test "a literal is read as the same word, in whichever case it was typed" {
+  for pair in unicode.case_pairs().chunks(2) {
+    words = pair.map(code => "a{Char.of(u32(code)) else panic("a character")}")
+    expected = unicode.lower(unicode.nfc(words[0]))
+    expect (words, reading_of(words[0], words[1])?.words) == (words, [expected])
+  }
+}
+
 test "a word is read by the first of its spellings that fits" {
   expect captured("<digits>h|<text>", "12h") == "12"
   expect captured("<text>|<digits>h", "12h") == "12h"
