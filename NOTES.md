@@ -41,6 +41,8 @@ SPEC.md is silent on these. Each has the answer that the package gives today.
 - An edit can't push a dismissed span past `Size.largest()`. It stops there.
 - Accents count in matching, but not whether they were typed as one character or two. A converter
   gets them composed (NFC).
+- A converter gets a pattern's literal text as it was declared, in lower case. So the pattern `µg`
+  gives its micro sign, even if a Greek mu was typed.
 - A word is read by the first of its spellings that fits. If the converter refuses that reading, the
   later spellings aren't tried, though the field's other patterns and cues are.
 - A match that scores 0 is still taken if nothing better needs its words or its field.

@@ -21,7 +21,8 @@ pub data Field<Value> {
   can_repeat: Bool = false,
 }
 
-// The words that one of a field's patterns matched.
+// The words that one of a field's patterns matched. Their literal text is the pattern's own, so a
+// converter can tell the spellings apart by comparing.
 pub data Phrase {
   // The pattern's index in the field's `patterns`.
   pattern: Size,

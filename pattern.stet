@@ -5,7 +5,7 @@ import ./punctuation
 
 type Placeholder = digits | number | letters | text
 
-// A literal is case-folded. A placeholder takes one or more characters.
+// A literal matches in any case. A placeholder takes one or more characters.
 type Part = literal(Char) | placeholder(Placeholder)
 
 // One way to spell one word.
@@ -53,9 +53,9 @@ fn read_spellings(chars: [Char]) -> List<Spelling> fails Mistake {
       }
       '\\' => {
         at += 1
-        parts.push(:literal(unicode.fold_char(chars.get(at) else fail :unfinished_escape)))
+        parts.push(:literal(chars.get(at) else fail :unfinished_escape))
       }
-      else => parts.push(:literal(unicode.fold_char(chars[at])))
+      else => parts.push(:literal(chars[at]))
     }
 
     at += 1
@@ -144,18 +144,24 @@ fn Token.read(self, spelling: Spelling, edges: Edges) -> Reading? {
   if not @fits_by(spelling[0], edges.latest_start) { return none }
 
   can_finish = @finishing_table(spelling, edges.earliest_end)
-  start = try can_finish[0][..=edges.latest_start].find(true)
-  var captures = List<Text>(), at = start
+  var at = try can_finish[0][..=edges.latest_start].find(true)
+  var word = "", captures = List<Text>()
   for index, part in spelling {
     part_start = at
     at += 1
-    if part is :placeholder(kind) {
-      while can_finish[index][@resumes_at(kind, at)] { at = @resumes_at(kind, at) + 1 }
-      captures.push(text_of(@chars[part_start..at]))
+    match part {
+      // What was typed may differ even in lower case, as the Greek mu does from the micro sign.
+      :literal(declared) => word.push_char(declared)
+      :placeholder(kind) => {
+        while can_finish[index][@resumes_at(kind, at)] { at = @resumes_at(kind, at) + 1 }
+        capture = text_of(@chars[part_start..at])
+        word.add(capture)
+        captures.push(capture)
+      }
     }
   }
 
-  Reading { words: [unicode.lower(text_of(@chars[start..at]))], captures }
+  Reading { words: [unicode.lower(word)], captures }
 }
 
 // Says at [index][at] whether the parts from `index` on match the characters from `at` on. Unlike
@@ -187,7 +193,7 @@ fn Token.fits(self, part: Part, at: Size) -> Bool {
 
   char = @chars[at]
   match part {
-    :literal(folded) => unicode.fold_char(char) == folded
+    :literal(declared) => unicode.fold_char(char) == unicode.fold_char(declared)
     :placeholder(_) if not (@core_start <= at < @core_end) => false
     :placeholder(:digits | :number) => char is '0'..='9'
     :placeholder(:letters) => @is_letter[at]
