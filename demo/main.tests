@@ -26,3 +26,8 @@ test "a dismissed time goes back to the title" {
   expect on_a_thursday("watch high noon on friday", "time")
     == ["title   watch high noon", "day     2027-01-08 <- on friday"]
 }
+
+test "a time isn't made of a score, and p.m. isn't the morning" {
+  expect on_a_thursday("won 3:2") == ["title   won 3:2"]
+  expect on_a_thursday("call 7:30 p.m.") == ["title   call", "time    19:30      <- 7:30 p.m."]
+}
