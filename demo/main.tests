@@ -31,3 +31,20 @@ test "a time isn't made of a score, and p.m. isn't the morning" {
   expect on_a_thursday("won 3:2") == ["title   won 3:2"]
   expect on_a_thursday("call 7:30 p.m.") == ["title   call", "time    19:30      <- 7:30 p.m."]
 }
+
+test "a time is read as a clock shows it, however am or pm is spelled" {
+  hour = each(0..24)
+  half = if hour < 12 { "a" } else { "p" }
+  on_the_dial = (hour + 11) % 12 + 1
+  for suffix in ["{half}m", " {half}m", "{half}.m.", " {half}.m.", " {half.upper_ascii()}.M."] {
+    for typed in ["{on_the_dial}{suffix}", "{on_the_dial}:00{suffix}", "{hour}:00"] {
+      expect on_a_thursday(typed) == ["title   ", "time    {"{hour}:00".pad_end(10)} <- {typed}"]
+    }
+  }
+}
+
+test "a time's minutes are two digits, up to 59" {
+  minutes = each(0..100).zero_pad(each(1..=3))
+  is_time = minutes.size == 2 and minutes < "60"
+  expect (on_a_thursday("7:{minutes}").size == 2) == is_time
+}
