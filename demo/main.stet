@@ -27,8 +27,9 @@ fn planner(today: Date) -> Parser<Detail> {
       patterns: [
         "noon",
         "<digits>|<digits>:<digits>",
-        "<digits>|<digits>:<digits> am|pm",
+        "<digits>|<digits>:<digits> am|pm|a.m.|p.m.",
         "<digits>am|<digits>pm|<digits>:<digits>am|<digits>:<digits>pm",
+        "<digits>a.m.|<digits>p.m.|<digits>:<digits>a.m.|<digits>:<digits>p.m.",
       ],
       cues: ["at"],
       score: 3,
@@ -61,9 +62,13 @@ fn read_time(phrase: Phrase) -> Detail? {
   if phrase.words == ["noon"] { return :time(try TimeOfDay.of(12, 0, 0)) }
 
   hour = try phrase.captures[0].to_int()
-  minute = if phrase.captures is [_, minutes] { try minutes.to_int() } else { 0 }
-  is_pm = phrase.words.any(word => word.ends_with("pm"))
-  if is_pm or phrase.words.any(word => word.ends_with("am")) {
+  minutes = phrase.captures.get(1) else "00"
+  if minutes.size != 2 { return none }  // "3:2" is a score.
+
+  minute = try minutes.to_int()
+  spelled = phrase.words.join("").replace(".", "")
+  is_pm = spelled.ends_with("pm")
+  if is_pm or spelled.ends_with("am") {
     if not (1 <= hour <= 12) { return none }
     return :time(try TimeOfDay.of(hour % 12 + if is_pm { 12 } else { 0 }, minute, 0))
   }
