@@ -4,7 +4,9 @@
 //     demo 'watch high noon on friday' --dismiss time
 
 import quickentry { Entry, Field, Parser, Phrase }
+import system
 import time { Date, TimeOfDay }
+import zone
 
 type Money = Decimal(2)
 type Detail = day(Date) | time(TimeOfDay) | amount(Money) | tag(Text)
@@ -109,7 +111,7 @@ fn report(line: Str, dismissed_field: Str?, today: Date) -> Text {
 }
 
 fn main() -> u8 {
-  today = time.date(Clock.now())
+  today = zone.local(system.time_zone()).to_local(Clock.now()).date
   match Env.args().map(argument => argument.utf8_lossy()) {
     [line] => Console.print(report(line, none, today))
     [line, "--dismiss", field] => Console.print(report(line, field, today))
