@@ -117,6 +117,7 @@ For any fields, line and dismissals, when `parse` returns:
   - from a `«`, `「` or `„` to its next closing mark or the end of the line, and likewise from a `“`
     if there's no `„` earlier in the line
   - from a `'` or `‘` that starts a word to the next `'` or `’` that no letter or digit follows
+- Nothing is found to be quoted before the line's first `"`, `“`, `„`, `«`, `「`, `'` or `‘`.
 
 It's also proved that `parse` comes to an end if your converters do. `after_edit` never panics, keeps
 exactly the same surviving bytes dismissed, and adds new ones only if the span goes on at both sides

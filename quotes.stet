@@ -10,6 +10,8 @@ pub fn quoted_chars(chars: [Char]) -> List<Bool> {
     if is_in_quotes(chars, at) { result[at] }
   }
 
+  claim only_after_a_mark(chars, result)
+
   var is_quoted = List.filled(chars.size, false)
   mark_nested_single_quotes(chars, edit is_quoted)
   mark_double_quotes(chars, edit is_quoted)
@@ -33,6 +35,8 @@ fn mark_double_quotes(chars: [Char], edit is_quoted: [Bool]) {
     if is_in_double_quotes(chars, at) { is_quoted[at] }
   }
 
+  claim if only_after_a_mark(chars, old is_quoted) { only_after_a_mark(chars, is_quoted) }
+
   var awaited = List<Char>()
   for at, char in chars {
     invariant every done in 0..at {
@@ -49,6 +53,8 @@ fn mark_double_quotes(chars: [Char], edit is_quoted: [Bool]) {
 
     invariant if follows_opening(chars, at, '"', '"') { awaited.has('"') }
     invariant if follows_opening(chars, at, '“', '”') { awaited.has('”') }
+    invariant if not awaited.is_empty() { follows_mark(chars, at) }
+    invariant if only_after_a_mark(chars, old is_quoted) { only_after_a_mark(chars, is_quoted) }
     invariant every each in awaited { each is '"' | '”' | '“' | '»' | '」' }
     invariant if not may_have_inches(chars[..at]) {
       awaited.count_of('"') % 2 == chars[..at].count_of('"') % 2
@@ -84,6 +90,8 @@ fn mark_single_quotes(chars: [Char], edit is_quoted: [Bool]) {
     if (old is_quoted)[at] or is_in_single_quotes(chars, at) { is_quoted[at] }
   }
 
+  claim if only_after_a_mark(chars, old is_quoted) { only_after_a_mark(chars, is_quoted) }
+
   var opened_at: Size? = none
   for at, char in chars {
     invariant every index in 0..chars.size {
@@ -101,6 +109,9 @@ fn mark_single_quotes(chars: [Char], edit is_quoted: [Bool]) {
     invariant if opened_at is some(start) {
       start < at and every index in start + 1..at { not closes_single(chars, index) }
     }
+
+    invariant if opened_at is some(start) { follows_mark(chars, start) }
+    invariant if only_after_a_mark(chars, old is_quoted) { only_after_a_mark(chars, is_quoted) }
 
     if opened_at is some(start) {
       if char is '\'' | '’' and not is_wordy(chars.get(at + 1)) {
@@ -120,9 +131,13 @@ fn mark_single_quotes(chars: [Char], edit is_quoted: [Bool]) {
 // goes on after one that's inside it.
 fn mark_nested_single_quotes(chars: [Char], edit is_quoted: [Bool]) {
   require is_quoted.size == chars.size
+  claim if only_after_a_mark(chars, old is_quoted) { only_after_a_mark(chars, is_quoted) }
 
   var opened = List<Size>(), end_of = List.filled(chars.size, 0)
   for at, char in chars {
+    invariant every start in opened { follows_mark(chars, start) }
+    invariant every start, end in end_of { end == 0 or follows_mark(chars, start) }
+
     if char is '\'' | '‘' and leads_word(chars, at) {
       opened.push(at)
     } else if char is '\'' | '’' and ends_word(chars, at) and opened.pop() is some(start) {
@@ -133,6 +148,9 @@ fn mark_nested_single_quotes(chars: [Char], edit is_quoted: [Bool]) {
   // Marking each pair by itself would take quadratic time on deep nests.
   var quoted_until = 0
   for at, end in end_of {
+    invariant quoted_until == 0 or follows_mark(chars, at)
+    invariant if only_after_a_mark(chars, old is_quoted) { only_after_a_mark(chars, is_quoted) }
+
     quoted_until = max(quoted_until, end)
     if at < quoted_until { is_quoted[at] = true }
   }
@@ -164,6 +182,19 @@ fn is_wordy(char: Char?) -> Bool {
 }
 
 // The claims above are written in terms of these definitions.
+
+// Whether nothing is quoted before the line's first opening mark.
+spec fn only_after_a_mark(chars: [Char], is_quoted: [Bool]) -> Bool {
+  every at, flag in is_quoted {
+    if flag { follows_mark(chars, at) }
+  }
+}
+
+spec fn follows_mark(chars: [Char], at: Size) -> Bool {
+  any index, char in chars {
+    index <= at and char is '"' | '“' | '„' | '«' | '「' | '\'' | '‘'
+  }
+}
 
 // Whether a character is plainly in quotes. This leaves out the marks that might mean something
 // else, such as a " after a digit.
