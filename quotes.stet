@@ -54,7 +54,6 @@ fn mark_double_quotes(chars: [Char], edit is_quoted: [Bool]) {
     invariant if follows_opening(chars, at, '"', '"') { awaited.has('"') }
     invariant if follows_opening(chars, at, '“', '”') { awaited.has('”') }
     invariant if not awaited.is_empty() { follows_mark(chars, at) }
-    invariant if only_after_a_mark(chars, old is_quoted) { only_after_a_mark(chars, is_quoted) }
     invariant every each in awaited { each is '"' | '”' | '“' | '»' | '」' }
     invariant if not may_have_inches(chars[..at]) {
       awaited.count_of('"') % 2 == chars[..at].count_of('"') % 2
@@ -135,7 +134,6 @@ fn mark_nested_single_quotes(chars: [Char], edit is_quoted: [Bool]) {
 
   var opened = List<Size>(), end_of = List.filled(chars.size, 0)
   for at, char in chars {
-    invariant every start in opened { follows_mark(chars, start) }
     invariant every start, end in end_of { end == 0 or follows_mark(chars, start) }
 
     if char is '\'' | '‘' and leads_word(chars, at) {
@@ -149,18 +147,19 @@ fn mark_nested_single_quotes(chars: [Char], edit is_quoted: [Bool]) {
   var quoted_until = 0
   for at, end in end_of {
     invariant quoted_until == 0 or follows_mark(chars, at)
-    invariant if only_after_a_mark(chars, old is_quoted) { only_after_a_mark(chars, is_quoted) }
 
     quoted_until = max(quoted_until, end)
     if at < quoted_until { is_quoted[at] = true }
   }
 }
 
+// Whether a mark is at the back of a word, with only punctuation or whitespace next.
 fn trails_word(chars: [Char], at: Size) -> Bool {
   next = chars.get(at + 1) else ' '
   ends_word(chars, at) and (next.is_space() or punctuation.is_trailing(next))
 }
 
+// Whether a single mark could close the text that it touches.
 fn ends_word(chars: [Char], at: Size) -> Bool {
   chars.get(at - 1) is some(previous)
     and not previous.is_space()
