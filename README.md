@@ -64,7 +64,8 @@ A `Phrase` has the index of the `pattern` that matched, the `cue` and the `words
 the placeholders' `captures`. `Parser.new` fails with a `FieldError` for a mistake in a declaration.
 
 ## Patterns
-A pattern is one or more words, and matches whole words in any case.
+A pattern is one or more words, and matches whole words in upper or lower case. That goes
+character by character, so `ß` doesn't match `SS`.
 
 | Write | To match |
 |-|-|
@@ -86,6 +87,9 @@ No field gets a word that's in `"…"`, `“…”`, `„…“`, `«…»`, `�
 span in `dismissed`. No match runs across a dismissed space either, so if only the space in
 `at noon` is dismissed, `noon` matches without its cue.
 
+Quotations may nest. But an apostrophe or an inch mark inside one can end it early, as in
+`'the kids' noon party'`. NOTES.md has the rules for such marks.
+
 Spans count bytes of UTF-8. As the user goes on typing, keep the dismissals on their text with
 `dismissed.filter_map(span => span.after_edit(replaced, new_size))`, where `replaced` is the span
 that the edit replaced and `new_size` is the size of what went in.
@@ -93,9 +97,17 @@ that the edit replaced and `new_size` is the size of what went in.
 ## Cost
 The answer is always exact. Time and memory grow roughly in step with the line plus the number of
 dismissals, but can double with each single-valued field that has several matches in the line. An
-everyday line takes about 25 µs, and a megabyte with five such fields about 1.5 s. Twelve such fields
-in a short line take 0.2 s, and twenty take 3 s and 600 MB. So if you parse strangers' input, keep to
-a few fields and limit its length.
+everyday line takes about 25 µs. It's worst when those fields all want the same words:
+
+| Single-valued fields that each match any number | Line | Time | Memory |
+|-|-|-|-|
+| 5 | 10,000 numbers, 20 KB | 0.3 s | 140 MB |
+| 5 | 100,000 numbers, 200 KB | 3 s | 1.4 GB |
+| 12 | 20 numbers, 40 bytes | 0.2 s | 70 MB |
+| 16 | the same | 5 s | 1.4 GB |
+| 18 | the same | 32 s | 6 GB |
+
+So if you parse strangers' input, keep to a few fields and limit its length.
 
 ## What's proved
 For any fields, line and dismissals, when `parse` returns:
@@ -126,8 +138,9 @@ of the edit. The proofs are checked for the value types and converters that this
 ## What's only tested
 - **What one pattern reads at one place.** The proofs take that as given, so its syntax,
   placeholders, case, accents and punctuation rest on examples, and on a backtracking model of a word.
-- **The other quotations,** such as one after `27"`, and that nothing else is taken for one. They're
-  compared with a model, on every short line of a few alphabets and on generated long ones.
+- **The other quotations,** such as the part of one that follows a nested one, and that nothing
+  else after the first mark is taken for one. They're compared with a model, on every short line of a
+  few alphabets and on generated long ones, and with what the writer of a generated line meant.
 - **Ties.** The whole parser is compared with a model that tries every reading of a line, with
   placeholders, several cues, converters that refuse, punctuation, quotes and dismissals.
 - **Which declarations `Parser.new` accepts.**
