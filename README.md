@@ -65,7 +65,8 @@ the placeholders' `captures`. `Parser.new` fails with a `FieldError` for a mista
 
 ## Patterns
 A pattern is one or more words, and matches whole words in upper or lower case. That goes
-character by character, so `ß` doesn't match `SS`.
+character by character and follows no one language, so `ß` doesn't match `SS`, nor the Turkish `ı`
+an `I`. List both spellings, as in `dreißig|dreissig` and `yarın|yarin`.
 
 | Write | To match |
 |-|-|
@@ -82,22 +83,30 @@ Brackets and sentence punctuation around a match are ignored, so `noon` matches 
 match, punctuation has to be in the pattern, so `May, 5` doesn't match `<letters> <digits>`. A cue is
 part of its match, so in `at (noon)` only `(noon)` matches, and `at` stays in the title.
 
+A word is read by the first of its spellings that fits, even if the converter refuses that reading.
+To have each one tried, use separate patterns: `["#<text>", "<text>"]` and not `["#<text>|<text>"]`.
+
 ## Quotes and dismissals
 No field gets a word that's in `"…"`, `“…”`, `„…“`, `«…»`, `「…」`, `'…'` or `‘…’`, or that overlaps a
 span in `dismissed`. No match runs across a dismissed space either, so if only the space in
 `at noon` is dismissed, `noon` matches without its cue.
 
-Quotations may nest. But an apostrophe or an inch mark inside one can end it early, as in
-`'the kids' noon party'`. NOTES.md has the rules for such marks.
+Quotations may nest. A mark that could be an apostrophe or inches is read by simple rules, which
+NOTES.md gives. So there are limits:
+- Such a mark can end a quotation early, and a field can take `noon` from `'the kids' noon party'`
+  or `"a 27" noon show"`.
+- The first mark in `2"#1 noon x"` is inches, and opens nothing. The one in `2"x4` opens a quotation.
+- `’…’` quotes nothing, nor does a `'…'` or `‘…’` that a letter touches outside, as in `‘…’를`.
 
 Spans count bytes of UTF-8. As the user goes on typing, keep the dismissals on their text with
 `dismissed.filter_map(span => span.after_edit(replaced, new_size))`, where `replaced` is the span
 that the edit replaced and `new_size` is the size of what went in.
 
 ## Cost
-The answer is always exact. Time and memory grow roughly in step with the line plus the number of
-dismissals, but can double with each single-valued field that has several matches in the line. An
-everyday line takes about 25 µs. It's worst when those fields all want the same words:
+There's no limit on the work, and the answer is always exact. Time and memory grow roughly in step
+with the line plus the number of dismissals, but can double with each single-valued field that has
+several matches in the line. An everyday line takes about 25 µs. It's worst when those fields all
+want the same words:
 
 | Single-valued fields that each match any number | Line | Time | Memory |
 |-|-|-|-|

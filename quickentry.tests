@@ -164,6 +164,37 @@ test "a converter gets a pattern's words as the pattern spells them" {
     == [Phrase { pattern: 0, cue: ["dose"], words: ["50", "\u{b5}g"], captures: ["50"] }]
 }
 
+fn refuse_work(phrase: Phrase) -> Phrase? {
+  if phrase.captures == ["work"] { none } else { phrase }
+}
+
+test "a word is read by its first spelling that fits, but each pattern is tried" {
+  together = Field { ..plain("tag", ["#<text>|<text>"]), convert: refuse_work }
+  expect phrases(together, "#work") == []
+
+  apart = Field { ..together, patterns: ["#<text>", "<text>"] }
+  expect phrases(apart, "#work").map(phrase => phrase.captures) == [["#work"]]
+}
+
+test "case follows no one language, so a pattern lists both spellings" {
+  (word, other, typed) = each(("yarın", "yarin", "YARIN"), ("dreißig", "dreissig", "DREISSIG"))
+  expect phrases(plain("word", [word]), typed) == []
+  expect phrases(plain("word", ["{word}|{other}"]), typed).size == 1
+}
+
+test "a mark that could be an apostrophe or inches is read by simple rules" {
+  line = each(
+    "'the kids' noon party'",
+    `"a 27" noon show"`,
+    `2"#1 noon x"`,
+    "’the noon show’",
+    "‘the noon show’를",
+    "l'the noon show'",
+  )
+  expect outline(line) == "{line.replace(" noon", "")} [hour: noon]"
+  expect outline(`2"x4 at noon`) == `2"x4 at noon`
+}
+
 test "a tie goes to the field that was declared first" {
   parser = Parser<Phrase>.new([plain("z", ["x", "<text>"]), plain("a", ["<digits>"])])
   expect parser.parse("12").matches.map(each => each.field) == ["z"]
