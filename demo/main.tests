@@ -27,6 +27,37 @@ test "a dismissed time goes back to the title" {
     == ["title   watch high noon", "day     2027-01-08 <- on friday"]
 }
 
+fn expect_at_five(title: Str) {
+  expect on_a_thursday("{title} at 5") == ["title   {title}", "time    5:00       <- at 5"]
+}
+
+test "other languages' marks keep their words in the title" {
+  (opening, closing) =
+    each(("”", "”"), ("»", "«"), ("‚", "‘"), ("‹", "›"), ("›", "‹"), ("『", "』"), ("„", "“"))
+  expect_at_five("see {opening}the noon show{closing}")
+}
+
+test "quotations nest, and keep their apostrophes and their spacing" {
+  expect_at_five(
+    each(
+      "”see ”the noon show” today again”",
+      "»see «the noon show» today again«",
+      "‚geht‘s noon los‘",
+      "see « the  noon show »,",
+    )
+  )
+}
+
+test "a quotation that's never closed runs to the end of the line" {
+  line = each("see »the noon show at 5", `see “the noon show" at 5`)
+  expect on_a_thursday(line) == ["title   {line}"]
+}
+
+test "an arrow or an inch mark opens no quotation" {
+  expect on_a_thursday("Home » Settings › Mail 27” tomorrow")
+    == ["title   Home » Settings › Mail 27”", "day     2027-01-08 <- tomorrow"]
+}
+
 test "a time isn't made of a score, and p.m. isn't the morning" {
   expect on_a_thursday("won 3:2") == ["title   won 3:2"]
   expect on_a_thursday("call 7:30 p.m.") == ["title   call", "time    19:30      <- 7:30 p.m."]
