@@ -207,9 +207,16 @@ spec fn is_in_double_quotes(chars: [Char], at: Size) -> Bool {
     or (is_unclosed(before, '“', '”') and not before.has('„'))
     or follows_opening(chars, at, '"', '"')
     or follows_opening(chars, at, '“', '”')
+    or follows_opening(chars, at, '”', '”')
+    or follows_opening(chars, at, '«', '»')
+    or follows_opening(chars, at, '»', '«')
+    or follows_opening(chars, at, '‹', '›')
+    or follows_opening(chars, at, '›', '‹')
+    or follows_opening(chars, at, '‚', '‘')
     or is_unclosed(before, '„', '“')
     or is_unclosed(before, '«', '»')
     or is_unclosed(before, '「', '」')
+    or is_unclosed(before, '『', '』')
 }
 
 spec fn may_have_inches(chars: [Char]) -> Bool {

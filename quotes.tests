@@ -61,6 +61,12 @@ table Pair     | opening: Str | closing: Str {
   low          | "„"          | "“"
   angle        | "«"          | "»"
   corner       | "「"         | "」"
+  white_corner | "『"         | "』"
+  swedish      | "”"          | "”"
+  inward       | "»"          | "«"
+  thin_angle   | "‹"          | "›"
+  thin_inward  | "›"          | "‹"
+  low_single   | "‚"          | "‘"
   single       | "'"          | "'"
   curly_single | "‘"          | "’"
 }
@@ -100,9 +106,12 @@ fn Draft.play(edit self, step: Step) {
   match step {
     :word => @write(" Sam's")
     :open(pair, start) => {
+      // README.md gives this limit: inside a ‚, a ‘ that no letter or digit follows is its end.
+      around = @open.last_where(each => each is not :single | :curly_single)
+      word = if pair is :curly_single and around is some(:low_single) { "a" } else { start.word }
       @write(" {start.before}")
       @open.push(pair)
-      @write(pair.opening + start.word)
+      @write(pair.opening + word)
     }
     :close(end) => {
       pair = @open.last() else return
