@@ -25,9 +25,15 @@ None.
 - Quotation marks stay in the title. A word that's partly quoted counts as quoted.
 - A `"` after a digit 0 to 9 and before no letter or digit is inches, as in `27" screen`. It opens no
   quotation, though it closes one that's open.
-- A double quotation that isn't closed runs to the end of the line.
-- A `"` or `“` at the front of a word never closes a quotation, but opens another inside it. The front
-  is after a space or a `( [ ¿ ¡`, if more than ignored punctuation follows.
+- Every pair of marks but `'…'` and `‘…’` counts as double. A closing mark closes only the innermost
+  double quotation, and one that isn't closed runs to the end of the line.
+- The front of a word is the start of the line, or after a space or a `( [ ¿ ¡`, if more than ignored
+  punctuation follows.
+- `“ „ « ‹ 「 『` open a quotation wherever they stand, unless they close one. `” » › ‚` open one only at
+  the front of a word.
+- None of `" “ ” « » ‹ ›` closes a quotation from the front of a word. It opens another inside it.
+- A `‚` is closed by a `‘` that no letter or digit follows. That `‘` opens a single pair only if it
+  also starts a word, as in `‚a ‘#1 b’`.
 - Single marks quote only in a pair, from one that follows no letter or digit to the first that no
   letter or digit follows. An accented letter is a letter, however it was typed. If the closing mark is a
   `'` that starts a word, as in `'til '#1 at noon'`, it also opens a pair.

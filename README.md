@@ -87,16 +87,25 @@ A word is read by the first of its spellings that fits, even if the converter re
 To have each one tried, use separate patterns: `["#<text>", "<text>"]` and not `["#<text>|<text>"]`.
 
 ## Quotes and dismissals
-No field gets a word that's in `"…"`, `“…”`, `„…“`, `«…»`, `「…」`, `'…'` or `‘…’`, or that overlaps a
-span in `dismissed`. No match runs across a dismissed space either, so if only the space in
-`at noon` is dismissed, `noon` matches without its cue.
+No field gets a word that overlaps a span in `dismissed`, or that's in one of these pairs of marks:
 
-Quotations may nest. A mark that could be an apostrophe or inches is read by simple rules, which
-NOTES.md gives. So there are limits:
-- Such a mark can end a quotation early, and a field can take `noon` from `'the kids' noon party'`
-  or `"a 27" noon show"`.
+`"…"` `“…”` `”…”` `„…“` `«…»` `»…«` `「…」` `『…』` `‹…›` `›…‹` `‚…‘` `'…'` `‘…’`
+
+No match runs across a dismissed space either, so if only the space in `at noon` is dismissed, `noon`
+matches without its cue.
+
+Quotations may nest. One that's never closed runs to the end of the line, unless it began with `'` or
+`‘`. Mixed marks, as in `“…"`, don't pair. A mark that could mean two things is read by simple rules,
+which NOTES.md gives. So there are limits:
+- An apostrophe or an inch mark can end a quotation early, so a field can take `noon` from
+  `'the kids' noon party'` or `"a 27" noon show"`. So can the first `‘` in `‚see ‘#1’ noon show‘`,
+  since no letter or digit follows it.
 - The first mark in `2"#1 noon x"` is inches, and opens nothing. The one in `2"x4` opens a quotation.
 - `’…’` quotes nothing, nor does a `'…'` or `‘…’` that a letter touches outside, as in `‘…’를`.
+- `”`, `»`, `›` and `‚` open a quotation only at the front of a word. So `Home » Settings` and `27”` open
+  nothing, but nor does the first mark in `see:”the noon show”` or `» the noon show «`, or the second
+  in `»›Faust‹ lesen«`. The `«` or `‹` that was meant to close such a mark opens a quotation.
+- None of `" “ ” « » ‹ ›` closes a quotation from the front of a word, so `« a »-b` is still open.
 
 Spans count bytes of UTF-8. As the user goes on typing, keep the dismissals on their text with
 `dismissed.filter_map(span => span.after_edit(replaced, new_size))`, where `replaced` is the span
@@ -133,12 +142,13 @@ For any fields, line and dismissals, when `parse` returns:
   dismissed or found to be quoted. So no field, pattern, cue or place in the line is overlooked.
 - No match takes text that's plainly in quotes. That means text:
   - after an odd number of `"`, if none of them follows a digit
-  - from a `"` or `“` that starts a word to its next closing mark or the end of the line, whatever
-    came before it, unless whitespace or ignored punctuation follows the mark
-  - from a `«`, `「` or `„` to its next closing mark or the end of the line, and likewise from a `“`
-    if there's no `„` earlier in the line
+  - from one of `" “ ” « » ‹ › ‚` that starts a word to its next closing mark or the end of the line,
+    whatever came before it, unless whitespace or ignored punctuation follows the mark
+  - from a `「`, `『` or `„` to its next closing mark or the end of the line. Likewise from a `«` or `‹`
+    that doesn't close a quotation, and from a `“` if there's no `„` earlier in the line
   - from a `'` or `‘` that starts a word to the next `'` or `’` that no letter or digit follows
-- Nothing is found to be quoted before the line's first `"`, `“`, `„`, `«`, `「`, `'` or `‘`.
+- Nothing is found to be quoted before the line's first opening mark. That's one of `" “ „ « ‹ 「 『 ' ‘`,
+  or one of `” » › ‚` at the front of a word.
 
 It's also proved that `parse` comes to an end if your converters do. `after_edit` never panics, keeps
 exactly the same surviving bytes dismissed, and adds new ones only if the span goes on at both sides

@@ -14,77 +14,114 @@ pub fn quoted_chars(chars: [Char]) -> List<Bool> {
 
   var is_quoted = List.filled(chars.size, false)
   mark_nested_single_quotes(chars, edit is_quoted)
-  mark_double_quotes(chars, edit is_quoted)
-  mark_single_quotes(chars, edit is_quoted)
+  has_closed = mark_double_quotes(chars, edit is_quoted)
+  mark_single_quotes(chars, has_closed, edit is_quoted)
   is_quoted
 }
 
-table closing_mark(opening: Char) -> Char? {
-  '"'  => '"'
-  '“'  => '”'
-  '„'  => '“'
-  '«'  => '»'
-  '「' => '」'
-  else => none
+table are_paired(opening: Char, closing: Char) -> Bool {
+  '"'  | '"'  => true
+  '“'  | '”'  => true
+  '”'  | '”'  => true
+  '„'  | '“'  => true
+  '‚'  | '‘'  => true
+  '«'  | '»'  => true
+  '»'  | '«'  => true
+  '‹'  | '›'  => true
+  '›'  | '‹'  => true
+  '「' | '」' => true
+  '『' | '』' => true
+  _    | _    => false
 }
 
-// A quotation that's never closed runs to the end of the line, since the user is still typing it.
-fn mark_double_quotes(chars: [Char], edit is_quoted: [Bool]) {
+// Every pair but '…' and ‘…’ counts as double. A quotation that's never closed runs to the end of
+// the line, since the user is still typing it. Says of each character whether it closed one.
+fn mark_double_quotes(chars: [Char], edit is_quoted: [Bool]) -> List<Bool> {
   require is_quoted.size == chars.size
+  claim result.size == chars.size
   claim every at in 0..chars.size {
     if is_in_double_quotes(chars, at) { is_quoted[at] }
   }
 
   claim if only_after_a_mark(chars, old is_quoted) { only_after_a_mark(chars, is_quoted) }
 
-  var awaited = List<Char>()
+  var open = List<Char>(), has_closed = List.filled(chars.size, false)
   for at, char in chars {
     invariant every done in 0..at {
       if is_in_double_quotes(chars, done) { is_quoted[done] }
     }
 
-    invariant if is_unclosed(chars[..at], '«', '»') { awaited.has('»') }
-    invariant if is_unclosed(chars[..at], '「', '」') { awaited.has('」') }
-    invariant if is_unclosed(chars[..at], '„', '“') { awaited.has('“') }
-    invariant chars[..at].has('„') or not awaited.has('“')
-    invariant if is_unclosed(chars[..at], '“', '”') and not chars[..at].has('„') {
-      awaited.has('”')
-    }
-
-    invariant if follows_opening(chars, at, '"', '"') { awaited.has('"') }
-    invariant if follows_opening(chars, at, '“', '”') { awaited.has('”') }
-    invariant if not awaited.is_empty() { follows_mark(chars, at) }
-    invariant every each in awaited { each is '"' | '”' | '“' | '»' | '」' }
+    invariant open == open_before(chars, at)
+    invariant if is_unclosed(chars[..at], '「', '」') { open.has('「') }
+    invariant if is_unclosed(chars[..at], '『', '』') { open.has('『') }
+    invariant if is_unclosed(chars[..at], '„', '“') { open.has('„') }
+    invariant chars[..at].has('„') or not open.has('„')
+    invariant if is_unclosed(chars[..at], '“', '”') and not chars[..at].has('„') { open.has('“') }
+    invariant if follows_angle(chars, at, '«', '»') { open.has('«') }
+    invariant if follows_angle(chars, at, '‹', '›') { open.has('‹') }
+    invariant if follows_opening(chars, at, '"', '"') { open.has('"') }
+    invariant if follows_opening(chars, at, '“', '”') { open.has('“') }
+    invariant if follows_opening(chars, at, '”', '”') { open.has('”') }
+    invariant if follows_opening(chars, at, '«', '»') { open.has('«') }
+    invariant if follows_opening(chars, at, '»', '«') { open.has('»') }
+    invariant if follows_opening(chars, at, '‹', '›') { open.has('‹') }
+    invariant if follows_opening(chars, at, '›', '‹') { open.has('›') }
+    invariant if follows_opening(chars, at, '‚', '‘') { open.has('‚') }
+    invariant if not open.is_empty() { follows_mark(chars, at) }
     invariant if not may_have_inches(chars[..at]) {
-      awaited.count_of('"') % 2 == chars[..at].count_of('"') % 2
+      open.count_of('"') % 2 == chars[..at].count_of('"') % 2
     }
 
-    // A " or a “ can also open a quotation, and does so before a word even if it's awaited.
-    if awaited.last() == char and not (char is '"' | '“' and leads_word(chars, at)) {
+    if open.last() is some(opening) and are_paired(opening, char) and can_close(chars, at) {
       is_quoted[at] = true
-      _ = awaited.pop()
+      has_closed[at] = true
+      _ = open.pop()
     } else {
-      if closing_mark(char) is some(closing) and not is_inches(chars, at) { awaited.push(closing) }
-      if not awaited.is_empty() { is_quoted[at] = true }
+      if can_open(chars, at) { open.push(char) }
+      if not open.is_empty() { is_quoted[at] = true }
     }
+  }
+
+  has_closed
+}
+
+fn can_open(chars: [Char], at: Size) -> Bool {
+  match chars[at] {
+    '“' | '„' | '«' | '‹' | '「' | '『' => true
+    '"' => not is_inches(chars, at)
+
+    // Elsewhere these may be inches, arrows or a comma.
+    '”' | '»' | '›' | '‚' => leads_word(chars, at)
+    else => false
+  }
+}
+
+fn can_close(chars: [Char], at: Size) -> Bool {
+  match chars[at] {
+    // These can also open a quotation, and do so before a word even if they're awaited.
+    '"' | '“' | '”' | '«' | '»' | '‹' | '›' => not leads_word(chars, at)
+    '‘' => not is_wordy(chars.get(at + 1))
+    else => true
   }
 }
 
 // Whether a mark is at the front of a word that has more than punctuation, unlike the last one in
 // `" Le Monde ",`.
 fn leads_word(chars: [Char], at: Size) -> Bool {
+  claim result == is_at_front(chars, at)
+
   (at == 0 or chars[at - 1].is_space() or punctuation.is_leading(chars[at - 1]))
     and chars[at + 1..].first_where(char => not punctuation.is_trailing(char)) is some(next)
     and not next.is_space()
 }
 
 fn is_inches(chars: [Char], at: Size) -> Bool {
-  chars[at] == '"' and chars.get(at - 1) is some('0'..='9') and not is_wordy(chars.get(at + 1))
+  chars.get(at - 1) is some('0'..='9') and not is_wordy(chars.get(at + 1))
 }
 
 // The same marks are apostrophes, so they only quote in a pair, at the outer edges of words.
-fn mark_single_quotes(chars: [Char], edit is_quoted: [Bool]) {
-  require is_quoted.size == chars.size
+fn mark_single_quotes(chars: [Char], has_closed: [Bool], edit is_quoted: [Bool]) {
+  require is_quoted.size == has_closed.size == chars.size
   claim every at in 0..chars.size {
     if (old is_quoted)[at] or is_in_single_quotes(chars, at) { is_quoted[at] }
   }
@@ -120,8 +157,10 @@ fn mark_single_quotes(chars: [Char], edit is_quoted: [Bool]) {
         opened_at = if char == '\'' and starts_word(chars, at) { at } else { none }
       }
     } else if char is '\'' | '‘' and not follows_wordy(chars, at) {
-      // In 'a 'b' c!', the last mark follows no letter, but has just ended a quotation.
-      if not (is_quoted[at] and trails_word(chars, at)) { opened_at = at }
+      // In 'a 'b' c!' and in ‚a ‘, the last mark follows no letter, but has just ended a quotation.
+      is_spent = (is_quoted[at] and trails_word(chars, at))
+        or (has_closed[at] and not starts_word(chars, at))
+      if not is_spent { opened_at = at }
     }
   }
 }
@@ -191,7 +230,9 @@ spec fn only_after_a_mark(chars: [Char], is_quoted: [Bool]) -> Bool {
 
 spec fn follows_mark(chars: [Char], at: Size) -> Bool {
   any index, char in chars {
-    index <= at and char is '"' | '“' | '„' | '«' | '「' | '\'' | '‘'
+    index <= at
+      and (char is '"' | '“' | '„' | '«' | '‹' | '「' | '『' | '\'' | '‘'
+        or (char is '”' | '»' | '›' | '‚' and is_at_front(chars, index)))
   }
 }
 
@@ -214,13 +255,14 @@ spec fn is_in_double_quotes(chars: [Char], at: Size) -> Bool {
     or follows_opening(chars, at, '›', '‹')
     or follows_opening(chars, at, '‚', '‘')
     or is_unclosed(before, '„', '“')
-    or is_unclosed(before, '«', '»')
+    or follows_angle(chars, at, '«', '»')
+    or follows_angle(chars, at, '‹', '›')
     or is_unclosed(before, '「', '」')
     or is_unclosed(before, '『', '』')
 }
 
 spec fn may_have_inches(chars: [Char]) -> Bool {
-  any at in 1..chars.size { chars[at] == '"' and chars[at - 1] is '0'..='9' }
+  any at in 1..chars.size { chars[at] == '"' and follows_number(chars, at) }
 }
 
 // Whether a word began with the opening mark, and there's been no closing mark since. Nothing
@@ -238,6 +280,60 @@ spec fn is_before_word(chars: [Char], at: Size) -> Bool {
     and (at == 0 or chars[at - 1].is_space())
     and not chars[at + 1].is_space()
     and chars[at + 1] is not '.' | ',' | ';' | ':' | '!' | '?' | '…' | ')' | ']'
+}
+
+// Whether there's an opening mark that closed nothing itself, and no closing mark since.
+spec fn follows_angle(chars: [Char], at: Size, opening: Char, closing: Char) -> Bool {
+  at <= chars.size and any first in 0..at {
+    chars[first] == opening
+      and not ends_quotation(chars, first, open_before(chars, first))
+      and every index in first + 1..at { chars[index] != closing }
+  }
+}
+
+// The first marks of the double quotations that are open just before `at`, with the innermost last.
+spec fn open_before(chars: [Char], at: Size) -> [Char] {
+  decreases at
+
+  if at == 0 or at > chars.size { return [] }
+  open = open_before(chars, at - 1)
+  if ends_quotation(chars, at - 1, open) { return open[..open.size - 1] }
+  if begins_quotation(chars, at - 1) { open + [chars[at - 1]] } else { open }
+}
+
+spec fn begins_quotation(chars: [Char], at: Size) -> Bool {
+  at < chars.size
+    and (chars[at] is '“' | '„' | '«' | '‹' | '「' | '『'
+      or (chars[at] is '”' | '»' | '›' | '‚' and is_at_front(chars, at))
+      or (chars[at] == '"' and (not follows_number(chars, at) or precedes_wordy(chars, at))))
+}
+
+spec fn ends_quotation(chars: [Char], at: Size, open: [Char]) -> Bool {
+  at < chars.size and open.size > 0 and match (open[open.size - 1], chars[at]) {
+    ('"', '"') | ('“' | '”', '”') | ('„', '“') => not is_at_front(chars, at)
+    ('«', '»') | ('»', '«') | ('‹', '›') | ('›', '‹') => not is_at_front(chars, at)
+    ('「', '」') | ('『', '』') => true
+    ('‚', '‘') => not precedes_wordy(chars, at)
+    else => false
+  }
+}
+
+spec fn is_at_front(chars: [Char], at: Size) -> Bool {
+  at < chars.size
+    and (at == 0 or chars[at - 1].is_space() or punctuation.is_leading(chars[at - 1]))
+    and any next in at + 1..chars.size {
+      not chars[next].is_space()
+        and not punctuation.is_trailing(chars[next])
+        and every index in at + 1..next { punctuation.is_trailing(chars[index]) }
+    }
+}
+
+spec fn follows_number(chars: [Char], at: Size) -> Bool {
+  0 < at <= chars.size and chars[at - 1] is '0'..='9'
+}
+
+spec fn precedes_wordy(chars: [Char], at: Size) -> Bool {
+  at + 1 < chars.size and (unicode.is_letter(chars[at + 1]) or unicode.is_digit(chars[at + 1]))
 }
 
 // Whether the last of these two marks in the text is the opening one.
@@ -265,8 +361,5 @@ spec fn opens_single(chars: [Char], at: Size) -> Bool {
 }
 
 spec fn closes_single(chars: [Char], at: Size) -> Bool {
-  at < chars.size
-    and chars[at] is '\'' | '’'
-    and (at + 1 == chars.size
-      or not (unicode.is_letter(chars[at + 1]) or unicode.is_digit(chars[at + 1])))
+  at < chars.size and chars[at] is '\'' | '’' and not precedes_wordy(chars, at)
 }

@@ -16,7 +16,19 @@ test mask {
   `"a "b" c" d` => "#########.."
   `" a ", b`    => "#####..."
   `„ a “?) b`   => "#####...."
-  `«a »b c`     => "####..."
+  `«a »b c`     => "#######"
+  `«a »b« c» d` => "#########.."
+  `“a ”b” c” d` => "#########.."
+  `›a ‹b› c‹ d` => "#########.."
+  `»a«b ›a‹b c` => "###..###..."
+  `a‹b› a『b』` => ".###..###"
+  `a”b a»b a‚b` => "..........."
+  `» a ›, b ‚`  => ".........."
+  `(»a«) ¿”b”`  => ".###...###"
+  `「a 」b c`   => "####..."
+  `‚a’ b`       => "#####"
+  `‚a ‘b’ c‘ d` => "#########.."
+  `‚a ‘#1’ b‘`  => "#######..."
   `('a b') c`   => ".#####..."
   `90's a' b`   => "........."
   `٩'s a' b`    => "........"
@@ -26,6 +38,12 @@ test mask {
 
 test "the mark that ends a nest of quotations doesn't begin another" {
   expect mask("'a 'b' c!', d 'e'") == "##########....###"
+}
+
+test "the mark that closes a ‚ doesn't begin a single quotation" {
+  expect mask("‚a ‘ b James' c") == "####..........."
+  expect mask("‚a!‘-b James’ c") == "####..........."
+  expect mask("«a ‚b!‘» James' c") == "########........."
 }
 
 // Every line of up to `size` of these characters.
@@ -40,14 +58,24 @@ fn all_lines(alphabet: Str, size: Size) -> List<List<Char>> {
 }
 
 test "every short line is quoted as the model says" {
-  (alphabet, size) =
-    each((`a1 #"`, 6), (`a"“”„«»「」`, 4), ("a #'‘’", 5), ("a '", 9), ("1 '\"\u{301}", 5))
+  (alphabet, size) = each(
+    (`a1 #"`, 6),
+    (`a "“”„«»「」`, 4),
+    ("a «»‹›『』", 4),
+    ("a “”„", 6),
+    ("a «»", 7),
+    ("a ‹›", 7),
+    ("a #‚‘’", 5),
+    ("a #'‘’", 5),
+    ("a '", 9),
+    ("1 '\"\u{301}", 5),
+  )
   for chars in all_lines(alphabet, size) {
     expect (chars, quoted_chars(chars)) == (chars, model(chars))
   }
 }
 
-const marks = "aé1 \u{a0}#\u{301}\"“”„«»「」'‘’".char_list()
+const marks = "aé1 \u{a0}#\u{301}\"“”„«»‹›「」『』'‘’‚".char_list()
 type Mark = Size where it < marks.size
 
 test "a long line is quoted as the model says" (picks: List<Mark>) {
@@ -143,9 +171,9 @@ test "what a writer quotes is quoted, however it's nested and whatever came befo
 
 // NOTES.md's rules, as a search for the end of each quotation. It knows only this file's letters.
 fn model(chars: [Char]) -> List<Bool> {
-  var quotations = List<(Size, Size)>(), at = 0
+  var quotations = List<(Size, Size)>(), closings = List<Size>(), at = 0
   while at < chars.size {
-    end = end_of_double(chars, at)
+    end = end_of_double(chars, at, edit closings)
     if end is some(last) { quotations.push((at, last)) }
     at = (end else at) + 1
   }
@@ -160,7 +188,8 @@ fn model(chars: [Char]) -> List<Bool> {
     is_spent = earlier.any(((first, last)) => first <= at <= last)
       and not follows_gap(chars, at)
       and (chars.get(at + 1) else ' ') is ' ' | '\u{a0}'
-    end = if is_spent { none } else { end_of_single(chars, at) }
+    has_closed = closings.has(at) and not begins_word(chars, at)
+    end = if is_spent or has_closed { none } else { end_of_single(chars, at) }
     if end is some(last) { quotations.push((at, last)) }
     at = if end is some(last) and begins_word(chars, last) { last } else { (end else at) + 1 }
   }
@@ -168,19 +197,29 @@ fn model(chars: [Char]) -> List<Bool> {
   List.filled_by(chars.size, index => quotations.any(((first, last)) => first <= index <= last))
 }
 
-fn end_of_double(chars: [Char], first: Size) -> Size? {
-  closing = "\"”“»」".char_list()[try "\"“„«「".char_list().find(chars[first])]
+// Adds to `closings` where this quotation and those inside it are closed.
+fn end_of_double(chars: [Char], first: Size, edit closings: List<Size>) -> Size? {
+  pair = try Pair.all.first_where(each => each.opening == "{chars[first]}")
+  if pair is :single | :curly_single { return none }
+  if "”»›‚".contains(pair.opening) and not begins_word(chars, first) { return none }
   if chars[first] == '"' and chars.get(first - 1) == '1' and not is_in_word(chars.get(first + 1)) {
     return none
   }
 
   var at = first + 1
-  while at < chars.size
-      and (chars[at] != closing or (closing is '"' | '“' and begins_word(chars, at))) {
-    at = (end_of_double(chars, at) else at) + 1
+  while at < chars.size {
+    mark = "{chars[at]}"
+    is_opening = `"“”«»‹›`.contains(mark) and begins_word(chars, at)
+    is_apostrophe = mark == "‘" and is_in_word(chars.get(at + 1))
+    if mark == pair.closing and not is_opening and not is_apostrophe {
+      closings.push(at)
+      return at
+    }
+
+    at = (end_of_double(chars, at, edit closings) else at) + 1
   }
 
-  min(at, chars.size - 1)
+  chars.size - 1
 }
 
 fn end_of_single(chars: [Char], first: Size) -> Size? {

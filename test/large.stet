@@ -55,6 +55,7 @@ fn main() {
   run("pasted text", labeled(5), "some words and a #tag {labels(5)}".repeat(20_000), 20_005)
   run("one long word", labeled(5), "#".repeat(1_000_000), 1)
   run("nested quotes", labeled(5), "“#a ".repeat(200_000), 0)
+  run("nested marks of other languages", labeled(5), "»#a ”#a ‚#a ›#a ".repeat(50_000), 0)
   run("nested single quotes", labeled(5), "'a ".repeat(200_000) + "#a' ".repeat(200_000), 0)
   run("200 fields, once each", labeled(200), labels(200), 200)
   run("16 fields, twice each", labeled(16), labels(16).repeat(2), 16)
