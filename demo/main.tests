@@ -37,6 +37,8 @@ test "other languages' marks keep their words in the title" {
   expect_at_five("see {opening}the noon show{closing}")
 }
 
+test "the line is read on after a Polish quotation" { expect_at_five("see „the noon show”") }
+
 test "quotations nest, and keep their apostrophes and their spacing" {
   expect_at_five(
     each(
