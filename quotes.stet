@@ -12,6 +12,9 @@ pub fn quoted_chars(chars: [Char]) -> List<Bool> {
 
   claim only_after_a_mark(chars, result)
 
+  // A quotation reaches no further than its closing mark.
+  claim only_in_quotations(chars, result)
+
   var is_quoted = List.filled(chars.size, false)
   mark_nested_single_quotes(chars, edit is_quoted)
   has_closed = mark_double_quotes(chars, edit is_quoted)
@@ -44,6 +47,7 @@ fn mark_double_quotes(chars: [Char], edit is_quoted: [Bool]) -> List<Bool> {
   }
 
   claim if only_after_a_mark(chars, old is_quoted) { only_after_a_mark(chars, is_quoted) }
+  claim if only_in_quotations(chars, old is_quoted) { only_in_quotations(chars, is_quoted) }
 
   var open = List<Char>(), has_closed = List.filled(chars.size, false)
   for at, char in chars {
@@ -52,6 +56,7 @@ fn mark_double_quotes(chars: [Char], edit is_quoted: [Bool]) -> List<Bool> {
     }
 
     invariant open == open_before(chars, at)
+    invariant if only_in_quotations(chars, old is_quoted) { only_in_quotations(chars, is_quoted) }
     invariant if is_unclosed(chars[..at], '「', '」') { open.has('「') }
     invariant if is_unclosed(chars[..at], '『', '』') { open.has('『') }
     invariant if is_unclosed(chars[..at], '„', '“') { open.has('„') }
@@ -127,6 +132,7 @@ fn mark_single_quotes(chars: [Char], has_closed: [Bool], edit is_quoted: [Bool])
   }
 
   claim if only_after_a_mark(chars, old is_quoted) { only_after_a_mark(chars, is_quoted) }
+  claim if only_in_quotations(chars, old is_quoted) { only_in_quotations(chars, is_quoted) }
 
   var opened_at: Size? = none
   for at, char in chars {
@@ -148,6 +154,8 @@ fn mark_single_quotes(chars: [Char], has_closed: [Bool], edit is_quoted: [Bool])
 
     invariant if opened_at is some(start) { follows_mark(chars, start) }
     invariant if only_after_a_mark(chars, old is_quoted) { only_after_a_mark(chars, is_quoted) }
+    invariant if opened_at is some(start) { chars[start] is '\'' | '‘' }
+    invariant if only_in_quotations(chars, old is_quoted) { only_in_quotations(chars, is_quoted) }
 
     if opened_at is some(start) {
       if char is '\'' | '’' and not is_wordy(chars.get(at + 1)) {
@@ -170,10 +178,15 @@ fn mark_single_quotes(chars: [Char], has_closed: [Bool], edit is_quoted: [Bool])
 fn mark_nested_single_quotes(chars: [Char], edit is_quoted: [Bool]) {
   require is_quoted.size == chars.size
   claim if only_after_a_mark(chars, old is_quoted) { only_after_a_mark(chars, is_quoted) }
+  claim if only_in_quotations(chars, old is_quoted) { only_in_quotations(chars, is_quoted) }
 
   var opened = List<Size>(), end_of = List.filled(chars.size, 0)
   for at, char in chars {
     invariant every start, end in end_of { end == 0 or follows_mark(chars, start) }
+    invariant every start in opened { start < at and chars[start] is '\'' | '‘' }
+    invariant every start, end in end_of {
+      end == 0 or (chars[start] is '\'' | '‘' and closes_single(chars, end - 1))
+    }
 
     if char is '\'' | '‘' and leads_word(chars, at) {
       opened.push(at)
@@ -186,6 +199,9 @@ fn mark_nested_single_quotes(chars: [Char], edit is_quoted: [Bool]) {
   var quoted_until = 0
   for at, end in end_of {
     invariant quoted_until == 0 or follows_mark(chars, at)
+    invariant quoted_until == 0
+      or (follows_single_mark(chars, at) and closes_single(chars, quoted_until - 1))
+    invariant if only_in_quotations(chars, old is_quoted) { only_in_quotations(chars, is_quoted) }
 
     quoted_until = max(quoted_until, end)
     if at < quoted_until { is_quoted[at] = true }
@@ -236,6 +252,22 @@ spec fn follows_mark(chars: [Char], at: Size) -> Bool {
   }
 }
 
+// Whether all that's quoted is in a double quotation, or has a single mark on each side.
+spec fn only_in_quotations(chars: [Char], is_quoted: [Bool]) -> Bool {
+  every at, flag in is_quoted {
+    if flag {
+      open_before(chars, at).size > 0
+        or begins_quotation(chars, at)
+        or (follows_single_mark(chars, at)
+          and any last in at..chars.size { closes_single(chars, last) })
+    }
+  }
+}
+
+spec fn follows_single_mark(chars: [Char], at: Size) -> Bool {
+  any index, char in chars { index <= at and char is '\'' | '‘' }
+}
+
 // Whether a character is plainly in quotes. This leaves out the marks that might mean something
 // else, such as a " after a digit.
 pub spec fn is_in_quotes(chars: [Char], at: Size) -> Bool {
@@ -244,7 +276,8 @@ pub spec fn is_in_quotes(chars: [Char], at: Size) -> Bool {
 
 spec fn is_in_double_quotes(chars: [Char], at: Size) -> Bool {
   before = chars[..min(at, chars.size)]
-  (before.count_of('"') % 2 == 1 and not may_have_inches(before))
+  open_before(chars, at).size > 0
+    or (before.count_of('"') % 2 == 1 and not may_have_inches(before))
     or (is_unclosed(before, '“', '”') and not before.has('„'))
     or follows_opening(chars, at, '"', '"')
     or follows_opening(chars, at, '“', '”')
@@ -310,7 +343,7 @@ spec fn begins_quotation(chars: [Char], at: Size) -> Bool {
 
 spec fn ends_quotation(chars: [Char], at: Size, open: [Char]) -> Bool {
   at < chars.size and open.size > 0 and match (open[open.size - 1], chars[at]) {
-    ('"', '"') | ('“' | '”', '”') | ('„', '“') => not is_at_front(chars, at)
+    ('"', '"') | ('“' | '”', '”') | ('„', '“' | '”') => not is_at_front(chars, at)
     ('«', '»') | ('»', '«') | ('‹', '›') | ('›', '‹') => not is_at_front(chars, at)
     ('「', '」') | ('『', '』') => true
     ('‚', '‘') => not precedes_wordy(chars, at)

@@ -87,6 +87,7 @@ table Pair     | opening: Str | closing: Str {
   straight     | `"`          | `"`
   curly        | "“"          | "”"
   low          | "„"          | "“"
+  polish       | "„"          | "”"
   angle        | "«"          | "»"
   corner       | "「"         | "」"
   white_corner | "『"         | "』"
@@ -104,7 +105,7 @@ table Stray | text: Str {
   inches    | `27"`
   lumber    | `2"x4`
   fraction  | `½"`
-  polish    | "„a”"
+  mixed     | `„a"`
 }
 
 table Start | before: Str | word: Str {
