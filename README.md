@@ -89,7 +89,7 @@ To have each one tried, use separate patterns: `["#<text>", "<text>"]` and not `
 ## Quotes and dismissals
 No field gets a word that overlaps a span in `dismissed`, or that's in one of these pairs of marks:
 
-`"…"` `“…”` `”…”` `„…“` `«…»` `»…«` `「…」` `『…』` `‹…›` `›…‹` `‚…‘` `'…'` `‘…’`
+`"…"` `“…”` `”…”` `„…“` `„…”` `«…»` `»…«` `「…」` `『…』` `‹…›` `›…‹` `‚…‘` `'…'` `‘…’`
 
 No match runs across a dismissed space either, so if only the space in `at noon` is dismissed, `noon`
 matches without its cue.
@@ -140,15 +140,19 @@ For any fields, line and dismissals, when `parse` returns:
   the value that the converter gave.
 - No compatible set scores higher, of all the matches that the fields declare on words that aren't
   dismissed or found to be quoted. So no field, pattern, cue or place in the line is overlooked.
-- No match takes text that's plainly in quotes. That means text:
+- No match takes text in a double quotation, as NOTES.md's rules find them, however it's nested.
+- Nor does one take text that's plainly in quotes. That means text:
   - after an odd number of `"`, if none of them follows a digit
   - from one of `" “ ” « » ‹ › ‚` that starts a word to its next closing mark or the end of the line,
     whatever came before it, unless whitespace or ignored punctuation follows the mark
-  - from a `「`, `『` or `„` to its next closing mark or the end of the line. Likewise from a `«` or `‹`
-    that doesn't close a quotation, and from a `“` if there's no `„` earlier in the line
+  - from a `「` or `『` to its next closing mark or the end of the line. Likewise from a `«` or `‹` that
+    doesn't close a quotation, and from a `“` if there's no `„` earlier in the line
+  - from a `„` to the next `“`, the next `”` that closes a quotation, or the end of the line
   - from a `'` or `‘` that starts a word to the next `'` or `’` that no letter or digit follows
 - Nothing is found to be quoted before the line's first opening mark. That's one of `" “ „ « ‹ 「 『 ' ‘`,
   or one of `” » › ‚` at the front of a word.
+- A quotation stops at its closing mark. Outside the double quotations, text is only found to be
+  quoted from a `'` or `‘` to some later `'` or `’` that no letter or digit follows.
 
 It's also proved that `parse` comes to an end if your converters do. `after_edit` never panics, keeps
 exactly the same surviving bytes dismissed, and adds new ones only if the span goes on at both sides
@@ -157,9 +161,9 @@ of the edit. The proofs are checked for the value types and converters that this
 ## What's only tested
 - **What one pattern reads at one place.** The proofs take that as given, so its syntax,
   placeholders, case, accents and punctuation rest on examples, and on a backtracking model of a word.
-- **The other quotations,** such as the part of one that follows a nested one, and that nothing
-  else after the first mark is taken for one. They're compared with a model, on every short line of a
-  few alphabets and on generated long ones, and with what the writer of a generated line meant.
+- **Which single marks pair up,** as in the part of a quotation that follows a nested one, and that
+  no other text between single marks is quoted. All quoting is compared with a model, on every short
+  line of a few alphabets and on generated long ones, and with what a generated line's writer meant.
 - **Ties.** The whole parser is compared with a model that tries every reading of a line, with
   placeholders, several cues, converters that refuse, punctuation, quotes and dismissals.
 - **Which declarations `Parser.new` accepts.**

@@ -107,6 +107,7 @@ test "a quotation stays in the title, though a double mark before it is still op
     `½" bolt for ("high noon party")`,
     `"see "high noon today" again"`,
     `„tak” or “high noon party”`,
+    `„tak" or “high noon party”`,
   )
   expect outline(line) == line
 }

@@ -27,6 +27,7 @@ table are_paired(opening: Char, closing: Char) -> Bool {
   '“'  | '”'  => true
   '”'  | '”'  => true
   '„'  | '“'  => true
+  '„'  | '”'  => true
   '‚'  | '‘'  => true
   '«'  | '»'  => true
   '»'  | '«'  => true
@@ -59,7 +60,7 @@ fn mark_double_quotes(chars: [Char], edit is_quoted: [Bool]) -> List<Bool> {
     invariant if only_in_quotations(chars, old is_quoted) { only_in_quotations(chars, is_quoted) }
     invariant if is_unclosed(chars[..at], '「', '」') { open.has('「') }
     invariant if is_unclosed(chars[..at], '『', '』') { open.has('『') }
-    invariant if is_unclosed(chars[..at], '„', '“') { open.has('„') }
+    invariant if follows_low_mark(chars, at) { open.has('„') }
     invariant chars[..at].has('„') or not open.has('„')
     invariant if is_unclosed(chars[..at], '“', '”') and not chars[..at].has('„') { open.has('“') }
     invariant if follows_angle(chars, at, '«', '»') { open.has('«') }
@@ -287,7 +288,7 @@ spec fn is_in_double_quotes(chars: [Char], at: Size) -> Bool {
     or follows_opening(chars, at, '‹', '›')
     or follows_opening(chars, at, '›', '‹')
     or follows_opening(chars, at, '‚', '‘')
-    or is_unclosed(before, '„', '“')
+    or follows_low_mark(chars, at)
     or follows_angle(chars, at, '«', '»')
     or follows_angle(chars, at, '‹', '›')
     or is_unclosed(before, '「', '」')
@@ -321,6 +322,16 @@ spec fn follows_angle(chars: [Char], at: Size, opening: Char, closing: Char) -> 
     chars[first] == opening
       and not ends_quotation(chars, first, open_before(chars, first))
       and every index in first + 1..at { chars[index] != closing }
+  }
+}
+
+// Whether there's a „, and since then no “, nor a ” that closed a quotation.
+spec fn follows_low_mark(chars: [Char], at: Size) -> Bool {
+  at <= chars.size and any first in 0..at {
+    chars[first] == '„' and every index in first + 1..at {
+      chars[index] != '“'
+        and not (chars[index] == '”' and ends_quotation(chars, index, open_before(chars, index)))
+    }
   }
 }
 

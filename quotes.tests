@@ -16,6 +16,10 @@ test mask {
   `"a "b" c" d` => "#########.."
   `" a ", b`    => "#####..."
   `„ a “?) b`   => "#####...."
+  `„a” b „c“ d` => "###...###.."
+  `„a ”b” c” d` => "#########.."
+  `„a “b” c” d` => "#########.."
+  `“a „b” c” d` => "#########.."
   `«a »b c`     => "#######"
   `«a »b« c» d` => "#########.."
   `“a ”b” c” d` => "#########.."
@@ -200,9 +204,9 @@ fn model(chars: [Char]) -> List<Bool> {
 
 // Adds to `closings` where this quotation and those inside it are closed.
 fn end_of_double(chars: [Char], first: Size, edit closings: List<Size>) -> Size? {
-  pair = try Pair.all.first_where(each => each.opening == "{chars[first]}")
-  if pair is :single | :curly_single { return none }
-  if "”»›‚".contains(pair.opening) and not begins_word(chars, first) { return none }
+  opening = "{chars[first]}"
+  if not `"“„«‹「『”»›‚`.contains(opening) { return none }
+  if "”»›‚".contains(opening) and not begins_word(chars, first) { return none }
   if chars[first] == '"' and chars.get(first - 1) == '1' and not is_in_word(chars.get(first + 1)) {
     return none
   }
@@ -212,7 +216,8 @@ fn end_of_double(chars: [Char], first: Size, edit closings: List<Size>) -> Size?
     mark = "{chars[at]}"
     is_opening = `"“”«»‹›`.contains(mark) and begins_word(chars, at)
     is_apostrophe = mark == "‘" and is_in_word(chars.get(at + 1))
-    if mark == pair.closing and not is_opening and not is_apostrophe {
+    is_paired = Pair.all.any(each => each.opening == opening and each.closing == mark)
+    if is_paired and not is_opening and not is_apostrophe {
       closings.push(at)
       return at
     }
