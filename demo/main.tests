@@ -60,6 +60,12 @@ test "an arrow or an inch mark opens no quotation" {
     == ["title   Home » Settings › Mail 27”", "day     2027-01-08 <- tomorrow"]
 }
 
+test "a mark after a fraction is inches, or the end of a quotation" {
+  expect on_a_thursday(`buy ½" pipe tomorrow $3`)
+    == [`title   buy ½" pipe`, "day     2027-01-08 <- tomorrow", "amount  3.00       <- $3"]
+  expect_at_five(`see "noon 8½"`)
+}
+
 test "a time isn't made of a score, and p.m. isn't the morning" {
   expect on_a_thursday("won 3:2") == ["title   won 3:2"]
   expect on_a_thursday("call 7:30 p.m.") == ["title   call", "time    19:30      <- 7:30 p.m."]
