@@ -373,7 +373,7 @@ spec fn is_at_front(chars: [Char], at: Size) -> Bool {
 }
 
 spec fn follows_number(chars: [Char], at: Size) -> Bool {
-  0 < at <= chars.size and chars[at - 1] is '0'..='9'
+  0 < at <= chars.size and chars[at - 1] is '0'..='9' | '¼' | '½' | '¾' | '⅛' | '⅜' | '⅝' | '⅞'
 }
 
 spec fn precedes_wordy(chars: [Char], at: Size) -> Bool {

@@ -50,6 +50,24 @@ test "the mark that closes a ‚ doesn't begin a single quotation" {
   expect mask("«a ‚b!‘» James' c") == "########........."
 }
 
+test "a mark is inches after a digit or a ruler's fraction, and after no other character" {
+  for code in 0..0x3000 {
+    char = Char.of(u32(code)) else continue
+    if "\"“„«‹「『”»›‚".contains("{char}") { continue }  // These open a quotation themselves.
+    is_number = "0123456789¼½¾⅛⅜⅝⅞".contains("{char}")
+    expect (char, mask("{char}\" a")) == (char, if is_number { "...." } else { ".###" })
+  }
+}
+
+test "a mark after a fraction is read as one after a digit is, whatever is around it" {
+  fraction = each("¼½¾⅛⅜⅝⅞".char_list())
+  for chars in all_lines(`a #"`, 5) {
+    line = chars.map(char => "{char}").join("")
+    expect (line, mask(line.replace(`#"`, "#{fraction}\"")))
+      == (line, mask(line.replace(`#"`, `#1"`)))
+  }
+}
+
 // Every line of up to `size` of these characters.
 fn all_lines(alphabet: Str, size: Size) -> List<List<Char>> {
   var lines: List<List<Char>> = [[]]
@@ -104,12 +122,15 @@ table Pair     | opening: Str | closing: Str {
   curly_single | "‘"          | "’"
 }
 
-// Words with a mark that has no partner. Each may keep more in the title, but never less.
-table Stray | text: Str {
-  inches    | `27"`
-  lumber    | `2"x4`
-  fraction  | `½"`
-  mixed     | `„a"`
+// Words with a mark that has no partner. One that opens a quotation may keep more in the title, but
+// never less.
+table Stray | text: Str | opens: Bool {
+  inches    | `27"`     | false
+  fraction  | `½"`      | false
+  curly     | "27”"     | false
+  arrows    | "» a ›"   | false
+  lumber    | `2"x4`    | true
+  mixed     | `„a"`     | true
 }
 
 table Start | before: Str | word: Str {
@@ -128,7 +149,7 @@ table End | word: Str | after: Str {
 type Step = word | open(Pair, Start) | close(End) | stray(Stray)
 
 // A line that's written a word at a time, with a # in `meant` for each character that's quoted.
-data Draft { line: Text = "", meant: Text = "", open: List<Pair> = [], has_stray: Bool = false }
+data Draft { line: Text = "", meant: Text = "", open: List<Pair> = [], is_left_open: Bool = false }
 
 fn Draft.write(edit self, text: Str) {
   @line.add(text)
@@ -155,7 +176,7 @@ fn Draft.play(edit self, step: Step) {
     :stray(stray) => {
       if not @open.is_empty() { return }
       @write(" {stray.text}")
-      @has_stray = true
+      if stray.opens { @is_left_open = true }
     }
   }
 }
@@ -170,7 +191,9 @@ test "what a writer quotes is quoted, however it's nested and whatever came befo
 
   found = mask(draft.line)
   for at, flag in draft.meant.bytes {
-    if flag == '#' or not draft.has_stray { expect (draft.line, found[at]) == (draft.line, flag) }
+    if flag == '#' or not draft.is_left_open {
+      expect (draft.line, found[at]) == (draft.line, flag)
+    }
   }
 }
 
