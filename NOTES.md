@@ -23,8 +23,8 @@ None.
   placeholder captures it. None of it is ignored in a word that's nothing but punctuation, so `!!`
   doesn't match `(!!)` or `!!,`.
 - Quotation marks stay in the title. A word that's partly quoted counts as quoted.
-- A `"` after a digit 0 to 9 and before no letter or digit is inches, as in `27" screen`. It opens no
-  quotation, though it closes one that's open.
+- A `"` after a digit 0 to 9 or one of `¼ ½ ¾ ⅛ ⅜ ⅝ ⅞`, and before no letter or digit, is inches, as in
+  `27" screen`. It opens no quotation, though it closes one that's open.
 - Every pair of marks but `'…'` and `‘…’` counts as double. A closing mark closes only the innermost
   double quotation, and one that isn't closed runs to the end of the line.
 - The front of a word is the start of the line, or after a space or a `( [ ¿ ¡`, if more than ignored

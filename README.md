@@ -142,7 +142,7 @@ For any fields, line and dismissals, when `parse` returns:
   dismissed or found to be quoted. So no field, pattern, cue or place in the line is overlooked.
 - No match takes text in a double quotation, as NOTES.md's rules find them, however it's nested.
 - Nor does one take text that's plainly in quotes. That means text:
-  - after an odd number of `"`, if none of them follows a digit
+  - after an odd number of `"`, if none of them follows a digit or one of `¼ ½ ¾ ⅛ ⅜ ⅝ ⅞`
   - from one of `" “ ” « » ‹ › ‚` that starts a word to its next closing mark or the end of the line,
     whatever came before it, unless whitespace or ignored punctuation follows the mark
   - from a `「` or `『` to its next closing mark or the end of the line. Likewise from a `«` or `‹` that

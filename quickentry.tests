@@ -105,6 +105,7 @@ test "a quotation stays in the title, though a double mark before it is still op
   line = each(
     `2"x4 for "high noon party"`,
     `½" bolt for ("high noon party")`,
+    `½"x2 bolt for ("high noon party")`,
     `"see "high noon today" again"`,
     `„tak” or “high noon party”`,
     `„tak" or “high noon party”`,

@@ -122,7 +122,8 @@ fn leads_word(chars: [Char], at: Size) -> Bool {
 }
 
 fn is_inches(chars: [Char], at: Size) -> Bool {
-  chars.get(at - 1) is some('0'..='9') and not is_wordy(chars.get(at + 1))
+  chars.get(at - 1) is some('0'..='9' | '¼' | '½' | '¾' | '⅛' | '⅜' | '⅝' | '⅞')
+    and not is_wordy(chars.get(at + 1))
 }
 
 // The same marks are apostrophes, so they only quote in a pair, at the outer edges of words.

@@ -82,6 +82,7 @@ fn all_lines(alphabet: Str, size: Size) -> List<List<Char>> {
 test "every short line is quoted as the model says" {
   (alphabet, size) = each(
     (`a1 #"`, 6),
+    (`a½ "'`, 5),
     (`a "“”„«»「」`, 4),
     ("a «»‹›『』", 4),
     ("a “”„", 6),
@@ -97,7 +98,7 @@ test "every short line is quoted as the model says" {
   }
 }
 
-const marks = "aé1 \u{a0}#\u{301}\"“”„«»‹›「」『』'‘’‚".char_list()
+const marks = "aé1½ \u{a0}#\u{301}\"“”„«»‹›「」『』'‘’‚".char_list()
 type Mark = Size where it < marks.size
 
 test "a long line is quoted as the model says" (picks: List<Mark>) {
@@ -230,9 +231,8 @@ fn end_of_double(chars: [Char], first: Size, edit closings: List<Size>) -> Size?
   opening = "{chars[first]}"
   if not `"“„«‹「『”»›‚`.contains(opening) { return none }
   if "”»›‚".contains(opening) and not begins_word(chars, first) { return none }
-  if chars[first] == '"' and chars.get(first - 1) == '1' and not is_in_word(chars.get(first + 1)) {
-    return none
-  }
+  follows_number = chars.get(first - 1) is some('1' | '½')
+  if opening == `"` and follows_number and not is_in_word(chars.get(first + 1)) { return none }
 
   var at = first + 1
   while at < chars.size {
