@@ -87,3 +87,23 @@ test "a time's minutes are two digits, up to 59" {
   is_time = minutes.size == 2 and minutes < "60"
   expect (on_a_thursday("7:{minutes}").size == 2) == is_time
 }
+
+test "an amount may have commas between its thousands" {
+  expect on_a_thursday("rent $1,200") == ["title   rent", "amount  1200.00    <- $1,200"]
+  expect on_a_thursday("rent $1,234.50") == ["title   rent", "amount  1234.50    <- $1,234.50"]
+}
+
+test "a number with any other comma is no amount" {
+  typed = each(
+    "1,20",
+    "0,125",
+    "1234,567",
+    "01,200",
+    "1,2345",
+    "1,23,456",
+    "1,234,56",
+    "1.234,50",
+    "1,234.500,000",
+  )
+  expect on_a_thursday("rent ${typed}") == ["title   rent ${typed}"]
+}
