@@ -107,3 +107,26 @@ test "a number with any other comma is no amount" {
   )
   expect on_a_thursday("rent ${typed}") == ["title   rent ${typed}"]
 }
+
+test "any amount is read back, with its commas or without" (dollars: u32, cents: u8) {
+  (fraction, places) = each(("", "00"), (".{(cents % 100).zero_pad(2)}", (cents % 100).zero_pad(2)))
+  for whole in [Int(dollars).with_commas(), "{dollars}"] {
+    for typed in ["${whole}{fraction}", "{whole}{fraction}", "for ${whole}{fraction}."] {
+      expect on_a_thursday(typed)
+        == ["title   ", "amount  {"{dollars}.{places}".pad_end(10)} <- {typed}"]
+    }
+  }
+}
+
+test "a number's commas have to be just where they'd be printed" {
+  digits = each("12345678", "10000000", "01234567")[..each(1..=8)]
+  for commas in 1..1 << (digits.size - 1) {
+    var typed = ""
+    for at, digit in digits.char_list() {
+      typed.add(if (commas >> at) % 2 == 1 { "{digit}," } else { "{digit}" })
+    }
+
+    is_amount = digits.to_int() is some(number) and typed == number.with_commas()
+    expect (typed, on_a_thursday("${typed}").size == 2) == (typed, is_amount)
+  }
+}
