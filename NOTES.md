@@ -50,3 +50,5 @@ None.
   gives its micro sign, even if a Greek mu was typed.
 - A match that scores 0 is still taken if nothing better needs its words or its field.
 - A repeatable field keeps duplicates, so `#a #a` gives two matches.
+- The demo's amounts may have commas that group thousands: before any point, one to three digits that
+  don't start with 0, and then groups of exactly three. A number with any other comma is no amount.

@@ -80,7 +80,19 @@ fn read_time(phrase: Phrase) -> Detail? {
   :time(try TimeOfDay.of(hour, minute, 0))
 }
 
-fn read_amount(phrase: Phrase) -> Detail? { :amount(try Money.read(phrase.captures[0])) }
+// Commas may group the thousands, as in "1,234.50". Money.read refuses any that's after the point.
+fn read_amount(phrase: Phrase) -> Detail? {
+  number = phrase.captures[0]
+  (whole, _) = number.cut('.')
+  groups = whole.split(',').list()
+  if groups.size > 1 and not are_thousands(groups) { return none }
+  :amount(try Money.read(groups.join("") + number[whole.size..]))
+}
+
+// "1,20" and "0,125" aren't, and were probably typed with a decimal comma.
+fn are_thousands(groups: [Str]) -> Bool {
+  groups[0].size <= 3 and not groups[0].starts_with("0") and groups[1..].all(each => each.size == 3)
+}
 
 fn read_tag(phrase: Phrase) -> Detail? { :tag(phrase.captures[0]) }
 
