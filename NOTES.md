@@ -1,7 +1,13 @@
 # Notes
 
 ## Open questions
-None.
+Each has the answer that the package gives today. README.md lists them among its limits.
+- **Is a mark that touches another at the front of a word?** Only by the rule below. So in
+  `»›Faust‹ lesen« at 5` the `›` opens nothing and the `‹` opens a quotation, and in
+  `« il dit « oui »» at 5` the first `»` opens one. Neither line gets its time, though the writer closed
+  every quotation. The alternative is to look past other quotation marks in finding the front.
+- **Does a `‘` at the front of a word close a `‚`?** Yes, if no letter or digit follows it. So a field
+  can take `noon` from `‚see ‘#1’ noon show‘`. The alternative is to have it nest, as `“` does.
 
 ## Rules that must always hold
 1. No word of my line is used for two fields.

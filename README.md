@@ -105,7 +105,10 @@ which NOTES.md gives. So there are limits:
 - `”`, `»`, `›` and `‚` open a quotation only at the front of a word. So `Home » Settings` and `27”` open
   nothing, but nor does the first mark in `see:”the noon show”` or `» the noon show «`, or the second
   in `»›Faust‹ lesen«`. The `«` or `‹` that was meant to close such a mark opens a quotation.
-- None of `" “ ” « » ‹ ›` closes a quotation from the front of a word, so `« a »-b` is still open.
+- None of `" “ ” « » ‹ ›` closes a quotation from the front of a word. So nothing is read after
+  `« a »-b` or `« il dit « oui »»`, nor after `„a ‚b’ c”`, whose `‚` is never closed.
+- Two apostrophes can pair up, even across the end of a quotation. So all of
+  `«'til noon» at 5 with James'` stays in the title.
 
 Spans count bytes of UTF-8. As the user goes on typing, keep the dismissals on their text with
 `dismissed.filter_map(span => span.after_edit(replaced, new_size))`, where `replaced` is the span
@@ -140,7 +143,8 @@ For any fields, line and dismissals, when `parse` returns:
   the value that the converter gave.
 - No compatible set scores higher, of all the matches that the fields declare on words that aren't
   dismissed or found to be quoted. So no field, pattern, cue or place in the line is overlooked.
-- No match takes text in a double quotation, as NOTES.md's rules find them, however it's nested.
+- No match takes text in a double quotation, however it's nested. Those are all the pairs but `'…'`
+  and `‘…’`, opened and closed by NOTES.md's rules.
 - Nor does one take text that's plainly in quotes. That means text:
   - after an odd number of `"`, if none of them follows a digit or one of `¼ ½ ¾ ⅛ ⅜ ⅝ ⅞`
   - from one of `" “ ” « » ‹ › ‚` that starts a word to its next closing mark or the end of the line,
@@ -151,8 +155,8 @@ For any fields, line and dismissals, when `parse` returns:
   - from a `'` or `‘` that starts a word to the next `'` or `’` that no letter or digit follows
 - Nothing is found to be quoted before the line's first opening mark. That's one of `" “ „ « ‹ 「 『 ' ‘`,
   or one of `” » › ‚` at the front of a word.
-- A quotation stops at its closing mark. Outside the double quotations, text is only found to be
-  quoted from a `'` or `‘` to some later `'` or `’` that no letter or digit follows.
+- A double quotation stops at its closing mark. Other text is only found to be quoted if it lies
+  between a `'` or `‘` and some later `'` or `’` that no letter or digit follows.
 
 It's also proved that `parse` comes to an end if your converters do. `after_edit` never panics, keeps
 exactly the same surviving bytes dismissed, and adds new ones only if the span goes on at both sides
@@ -161,12 +165,14 @@ of the edit. The proofs are checked for the value types and converters that this
 ## What's only tested
 - **What one pattern reads at one place.** The proofs take that as given, so its syntax,
   placeholders, case, accents and punctuation rest on examples, and on a backtracking model of a word.
+  The proofs about quotes also take the list of ignored punctuation as given.
 - **Which single marks pair up,** as in the part of a quotation that follows a nested one, and that
   no other text between single marks is quoted. All quoting is compared with a model, on every short
   line of a few alphabets and on generated long ones, and with what a generated line's writer meant.
 - **Ties.** The whole parser is compared with a model that tries every reading of a line, with
   placeholders, several cues, converters that refuse, punctuation, quotes and dismissals.
 - **Which declarations `Parser.new` accepts.**
+- **The demo's times and amounts.**
 - **That `parse` doesn't panic.** Some of its indexes and sums are checked as it runs. A panic in
   your converter passes through it.
 - **Cost.** test/large.stet parses very large lines, and fails if dismissals slow one tenfold.

@@ -197,6 +197,14 @@ test "a mark that could be an apostrophe or inches is read by simple rules" {
   expect outline(`2"x4 at noon`) == `2"x4 at noon`
 }
 
+test "marks are read by where they stand, whatever the writer meant" {
+  taken = each("‚see ‘#1’ noon show‘", "see:”the noon show”", "» the noon show «")
+  expect outline(taken) == "{taken.replace(" noon", "")} [hour: noon]"
+
+  kept = each("»›Faust‹ lesen«", "« a »-b", "« il dit « oui »»", "„a ‚b’ c”", "«'til noon»")
+  expect outline("{kept} at 5 with James'") == "{kept} at 5 with James'"
+}
+
 test "a tie goes to the field that was declared first" {
   parser = Parser<Phrase>.new([plain("z", ["x", "<text>"]), plain("a", ["<digits>"])])
   expect parser.parse("12").matches.map(each => each.field) == ["z"]

@@ -270,12 +270,13 @@ spec fn follows_single_mark(chars: [Char], at: Size) -> Bool {
   any index, char in chars { index <= at and char is '\'' | '‘' }
 }
 
-// Whether a character is plainly in quotes. This leaves out the marks that might mean something
-// else, such as a " after a digit.
+// Whether a character is in a double quotation, or plainly in a single one.
 pub spec fn is_in_quotes(chars: [Char], at: Size) -> Bool {
   at < chars.size and (is_in_double_quotes(chars, at) or is_in_single_quotes(chars, at))
 }
 
+// The first case is the rule. The others say what a writer can count on without knowing it, and
+// leave out the marks that might mean something else, such as a " after a digit.
 spec fn is_in_double_quotes(chars: [Char], at: Size) -> Bool {
   before = chars[..min(at, chars.size)]
   open_before(chars, at).size > 0
