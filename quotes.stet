@@ -229,7 +229,15 @@ fn starts_word(chars: [Char], at: Size) -> Bool {
 
 // An accent that's typed as a character of its own belongs to the one before it.
 fn follows_wordy(chars: [Char], at: Size) -> Bool {
+  claim if at == 0 or chars[at - 1].is_space() { not result }
+
   base = chars[..at].find_last_where(char => not unicode.category(char).label.starts_with("M"))
+
+  // No whitespace is a letter, a digit or an accent, which takes a search of Unicode's tables.
+  prove if chars.get(at - 1) is some(previous) and previous.is_space() {
+    not is_wordy(previous) and not unicode.category(previous).label.starts_with("M")
+  }
+
   base is some(index) and is_wordy(chars[index])
 }
 
