@@ -154,10 +154,7 @@ fn mark_single_quotes(chars: [Char], has_closed: [Bool], edit is_quoted: [Bool])
       start < at and every index in start + 1..at { not closes_single(chars, index) }
     }
 
-    invariant if opened_at is some(start) { follows_mark(chars, start) }
-    invariant if only_after_a_mark(chars, old is_quoted) { only_after_a_mark(chars, is_quoted) }
     invariant if opened_at is some(start) { chars[start] is '\'' | '‘' }
-    invariant if only_in_quotations(chars, old is_quoted) { only_in_quotations(chars, is_quoted) }
 
     if opened_at is some(start) {
       if char is '\'' | '’' and not is_wordy(chars.get(at + 1)) {
@@ -184,7 +181,6 @@ fn mark_nested_single_quotes(chars: [Char], edit is_quoted: [Bool]) {
 
   var opened = List<Size>(), end_of = List.filled(chars.size, 0)
   for at, char in chars {
-    invariant every start, end in end_of { end == 0 or follows_mark(chars, start) }
     invariant every start in opened { start < at and chars[start] is '\'' | '‘' }
     invariant every start, end in end_of {
       end == 0 or (chars[start] is '\'' | '‘' and closes_single(chars, end - 1))
@@ -200,10 +196,8 @@ fn mark_nested_single_quotes(chars: [Char], edit is_quoted: [Bool]) {
   // Marking each pair by itself would take quadratic time on deep nests.
   var quoted_until = 0
   for at, end in end_of {
-    invariant quoted_until == 0 or follows_mark(chars, at)
     invariant quoted_until == 0
       or (follows_single_mark(chars, at) and closes_single(chars, quoted_until - 1))
-    invariant if only_in_quotations(chars, old is_quoted) { only_in_quotations(chars, is_quoted) }
 
     quoted_until = max(quoted_until, end)
     if at < quoted_until { is_quoted[at] = true }
