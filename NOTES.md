@@ -1,13 +1,9 @@
 # Notes
 
 ## Open questions
-Each has the answer that the package gives today. README.md lists them among its limits.
-- **Is a mark that touches another at the front of a word?** Only by the rule below. So in
-  `»›Faust‹ lesen« at 5` the `›` opens nothing and the `‹` opens a quotation, and in
-  `« il dit « oui »» at 5` the first `»` opens one. Neither line gets its time, though the writer closed
-  every quotation. The alternative is to look past other quotation marks in finding the front.
-- **Does a `‘` at the front of a word close a `‚`?** Yes, if no letter or digit follows it. So a field
-  can take `noon` from `‚see ‘#1’ noon show‘`. The alternative is to have it nest, as `“` does.
+- **What of a score that's too large for an `Int`?** Points are any `Int`, and are added exactly. But a
+  match's `score` is an `Int` too, so `parse` panics if one match comes to more than 2⁶³ − 1. The
+  alternative is to make `score` an `i128`, which would break callers that use it as an `Int`.
 
 ## Rules that must always hold
 1. No word of my line is used for two fields.
@@ -17,7 +13,10 @@ Each has the answer that the package gives today. README.md lists them among its
 4. What I dismissed stays in the title.
 5. Every word that no field took is in the title, as I typed it and in my order, and nothing else is.
 6. No other compatible set of matches scores higher than the one I get. There's no limit on the work.
-7. Once I've closed my quotation, the rest of my line is read as usual.
+7. Once I've closed my quotation, the rest of my line is read as usual, within README.md's limits.
+8. Each match has exactly the score that my declaration gives it, whatever is dismissed or chosen, and
+   I never get one below 0.
+9. The words that a hint reads stay in my title, unless a match takes them.
 
 ## Other rules
 - Of two sets with the same score, the winner is the one whose first differing match starts earlier,
@@ -34,12 +33,13 @@ Each has the answer that the package gives today. README.md lists them among its
 - Every pair of marks but `'…'` and `‘…’` counts as double. A closing mark closes only the innermost
   double quotation, and one that isn't closed runs to the end of the line.
 - The front of a word is the start of the line, or after a space or a `( [ ¿ ¡`, if more than ignored
-  punctuation follows.
+  punctuation follows. So a mark that touches the one before it isn't at the front, as the `›` in
+  `»›Faust‹ lesen«` isn't. The first `»` in `« il dit « oui »»` is.
 - `“ „ « ‹ 「 『` open a quotation wherever they stand, unless they close one. `” » › ‚` open one only at
   the front of a word.
 - None of `" “ ” « » ‹ ›` closes a quotation from the front of a word. It opens another inside it.
-- A `‚` is closed by a `‘` that no letter or digit follows. That `‘` opens a single pair only if it
-  also starts a word, as in `‚a ‘#1 b’`.
+- A `‚` is closed by a `‘` that no letter or digit follows, even at the front of a word. That `‘` opens
+  a single pair only if it also starts a word, as in `‚a ‘#1 b’`.
 - Single marks quote only in a pair, from one that follows no letter or digit to the first that no
   letter or digit follows. An accented letter is a letter, however it was typed. If the closing mark is a
   `'` that starts a word, as in `'til '#1 at noon'`, it also opens a pair.
@@ -55,6 +55,15 @@ Each has the answer that the package gives today. README.md lists them among its
 - A converter gets a pattern's literal text as it was declared, in lower case. So the pattern `µg`
   gives its micro sign, even if a Greek mu was typed.
 - A match that scores 0 is still taken if nothing better needs its words or its field.
+- A hint before may read the cue itself, since a cue is no part of the value. It looks past one cue at
+  most.
+- Punctuation between a hint and its value has to be in the pattern that reads that word. So the cue
+  `total:` lets the hint `grand` see `grand total: 5`, but doesn't help the hint `total`.
+- Any of a value's spellings may supply that punctuation, not just the one that the converter got. So
+  with `<digits> ft|ft.`, the hint `long` applies to `5 ft. long`.
 - A repeatable field keeps duplicates, so `#a #a` gives two matches.
 - The demo's amounts may have commas that group thousands: before any point, one to three digits that
   don't start with 0, and then groups of exactly three. A number with any other comma is no amount.
+- The demo rates an amount 3 if it has a `$`, else 2 if it has a point, else 0. It takes off 4 after
+  `chapter`, `room`, `flight` or `table`, and 4 before `people` or `tickets`, and adds 2 before `total`.
+  The full stop in `12.` is no point.
