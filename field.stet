@@ -8,7 +8,7 @@ pub data Field<Value> {
   name: Text,
   // Such as "noon", "#<text>" or "<digits>:<digits> am|pm". README.md gives the syntax.
   patterns: List<Text>,
-  // What each match is worth.
+  // What each match is worth, before anything is added to it. One that ends up below 0 is dropped.
   score: u32,
   // Gives a phrase's value, or none to refuse it, as a time field would refuse "25:00".
   convert: fn(Phrase) -> Value?,
@@ -19,6 +19,8 @@ pub data Field<Value> {
   needs_cue: Bool = false,
   // Whether a line can have several, like tags. If not, the field is single-valued.
   can_repeat: Bool = false,
+  // Gives the points to add for a phrase that the converter accepted, and the value that it gave.
+  rating: (fn(Phrase, Value) -> Int)? = none,
 }
 
 // The words that one of a field's patterns matched. Their literal text is the pattern's own, so a
@@ -147,8 +149,13 @@ fn Matcher.match_after(
   }
 
   value = try @field.convert(phrase)
-  score = Int(@field.score) + if cue.is_empty() { 0 } else { Int(@field.cue_score) }
-  Match { field: @field.name, value, span, score }
+
+  // The sum is wider than its parts, so that it's exact however they cancel out.
+  var score = i128(@field.score)
+  if not cue.is_empty() { score += @field.cue_score }
+  if @field.rating is some(rating) { score += rating(phrase, value) }
+  if score < 0 { return none }
+  Match { field: @field.name, value, span, score: Int(score) }
 }
 
 // The claims above are written in terms of these definitions.
@@ -204,7 +211,7 @@ spec fn Matcher.covers(
 }
 
 // A match covers just its cue and the words that the pattern reads after it, none of them quoted.
-// It has the field's name, its score and the value that its converter gives.
+// It has the field's name, the value that its converter gives, and a score that isn't below 0.
 spec fn Matcher.declared_match(
   self,
   cue: [Text],
@@ -226,11 +233,17 @@ spec fn Matcher.declared_match(
   if words[first].span.start >= words[last].span.end { return none }
 
   phrase = Phrase { pattern: index, cue, words: reading.words, captures: reading.captures }
+  value = try @field.convert(phrase)
+  score = @field.score
+    + (if cue.size > 0 { @field.cue_score } else { 0 })
+    + (if @field.rating is some(rating) { rating(phrase, value) } else { 0 })
+  if not (0 <= score <= Int.max_value()) { return none }
+
   Match {
     field: @field.name,
-    value: try @field.convert(phrase),
+    value,
     span: Span { start: words[first].span.start, end: words[last].span.end },
-    score: if cue.size > 0 { Int(@field.score) + @field.cue_score } else { @field.score },
+    score,
   }
 }
 

@@ -57,6 +57,9 @@ pub fn Parser.parse<Value: Copy + Owned>(self, line: Str, dismissed: [Span] = []
     words.is_claimable(each.span, typed) and @declares(each, typed, tokens)
   }
 
+  // No match scores below 0.
+  claim every each in result.matches { each.score >= 0 }
+
   // No word serves two fields.
   claim every word in typed {
     every j in 0..result.matches.size {

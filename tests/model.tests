@@ -37,6 +37,8 @@ type Patterns = List<Slots> where 1 <= it.size <= 3
 type Cueing = no_cue | optional(Patterns) | needed(Patterns)
 type Points = u32 where it <= 3
 type Refusal = nothing | first_pattern | uncued | word(Token)
+type Weight = Int where -3 <= it <= 3
+type Rating = unrated | flat(Weight) | per_word(Weight) | if_cued(Weight)
 
 data Rule {
   patterns: Patterns,
@@ -45,6 +47,7 @@ data Rule {
   cue_score: Points,
   can_repeat: Bool,
   refusal: Refusal,
+  rating: Rating,
 }
 
 type Rules = List<Rule> where it.size <= 4
@@ -128,6 +131,7 @@ fn as_field(index: Size, rule: Rule) -> Field<Phrase> {
     cue_score: rule.cue_score,
     needs_cue: rule.cueing is :needed(_),
     can_repeat: rule.can_repeat,
+    rating: if rule.rating is :unrated { none } else { rate(_, _, rule.rating) },
   }
 }
 
@@ -148,6 +152,15 @@ fn convert(phrase: Phrase, refusal: Refusal) -> Phrase? {
   if is_refused { none } else { phrase }
 }
 
+fn rate(phrase: Phrase, value: Phrase, rating: Rating) -> Int {
+  match rating {
+    :unrated => 0
+    :flat(points) => points
+    :per_word(points) => points * value.words.size
+    :if_cued(points) => if phrase.cue.is_empty() { 0 } else { points }
+  }
+}
+
 // Tries each way to go on from the word at `first`, in order of preference.
 fn best_reading(rules: [Rule], line: [Typed], picks: [Pick], first: Size) -> List<Pick> {
   if first == line.size { return picks }
@@ -161,6 +174,7 @@ fn best_reading(rules: [Rule], line: [Typed], picks: [Pick], first: Size) -> Lis
       ways = phrases_for(rule, line[first..end])
       phrase = ways.sorted_by(way => -score_of(rule, way)).first() else continue
       pick = Pick { rule: index, first, end, score: score_of(rule, phrase), phrase }
+      if pick.score < 0 { continue }
       readings.push(best_reading(rules, line, picks + [pick], end))
     }
   }
@@ -175,7 +189,8 @@ fn best_reading(rules: [Rule], line: [Typed], picks: [Pick], first: Size) -> Lis
 }
 
 fn score_of(rule: Rule, phrase: Phrase) -> Int {
-  if phrase.cue.is_empty() { rule.score } else { Int(rule.score) + rule.cue_score }
+  cue_score = if phrase.cue.is_empty() { 0 } else { Int(rule.cue_score) }
+  Int(rule.score) + cue_score + rate(phrase, phrase, rule.rating)
 }
 
 // Each way in which the rule matches exactly these words, in the order that it declares them.
