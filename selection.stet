@@ -17,8 +17,9 @@ data Position { next: Size, open: List<Size> }
 // `last_chance` has the index of each single-valued field's last candidate.
 type Search { candidates: [Candidate], last_chance: Map<Size, Size> }
 
-// For each value of `next`, the most that can still be earned with each list of open fields.
-type Outlook = List<Map<List<Size>, Int>>
+// For each value of `next`, the most that can still be earned with each list of open fields. A
+// score may be as large as any Int, so a total needs more room.
+type Outlook = List<Map<List<Size>, i128>>
 
 // Returns the indexes of the chosen candidates, in order. The candidates have to be sorted by where
 // they start. Of two sets with the same score, the one with the earlier candidate wins.
@@ -122,7 +123,7 @@ fn Search.reachable_positions(self) -> Outlook {
   claim result.size == @candidates.size + 1
   claim every _, score in result[@candidates.size] { score == 0 }
 
-  var outlook = List.filled(@candidates.size + 1, Map<List<Size>, Int>())
+  var outlook = List.filled(@candidates.size + 1, Map<List<Size>, i128>())
   add_position(edit outlook, @start())
   for next in 0..@candidates.size {
     for open in outlook[next].keys() {
@@ -146,7 +147,7 @@ fn Search.score_positions(self, edit outlook: Outlook) {
   for next in reverse 0..@candidates.size {
     invariant @is_scored_from(outlook, next)
 
-    var scores = Map<List<Size>, Int>()
+    var scores = Map<List<Size>, i128>()
     for open, _ in outlook[next] {
       invariant every done, score in scores { score == @best(Position { next, open: done }) }
 
@@ -160,12 +161,12 @@ fn Search.score_positions(self, edit outlook: Outlook) {
 }
 
 // The most that can be earned by taking the next candidate, or none if its field is already filled.
-fn Search.score_by_taking(self, outlook: Outlook, position: Position) -> Int? {
+fn Search.score_by_taking(self, outlook: Outlook, position: Position) -> i128? {
   if not @can_take(position) { return none }
   @candidates[position.next].score + score_at(outlook, @after_taking(position))
 }
 
-fn score_at(outlook: Outlook, position: Position) -> Int {
+fn score_at(outlook: Outlook, position: Position) -> i128 {
   outlook[position.next].get(position.open) else panic("every reachable position is listed")
 }
 

@@ -64,3 +64,10 @@ test "a rating may be any Int" {
   expect scored([Field { ..number(0), rating: always(_, _, Int.max_value()) }], "7")
     == "[7 = {Int.max_value()}]"
 }
+
+test "sets are compared exactly, though their totals are too large for an Int" {
+  (most, next) = (Int.max_value(), Int.max_value() - 1)
+  single = Field { ..number(0), rating: less_ten }
+  expect scored([single, Field { ..single, name: "other" }], "{next} {next} {most}")
+    == "{next}[{next} = {next - 10}][{most} = {most - 10}]"
+}
