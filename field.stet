@@ -91,7 +91,7 @@ pub fn Matcher.matches_at(self, first: Size, words: [Word], tokens: [Token]) -> 
   claim @is_covered(result, first, words, tokens)
   claim every found in result { @declares(found, first, words, tokens) }
 
-  cues = @cues.filter_map(cue => cue.read(tokens[first..], :cue))
+  cues = @cues.filter_map(cue => cue.read(tokens[first..], :first))
   var matches = List<Match<Value>>()
   for index in 0..@patterns.size {
     // Nothing undeclared has been listed.
@@ -138,7 +138,7 @@ fn Matcher.match_after(
   claim if result is some(found) { is_claimable(found.span, words) }
   claim identical(result, @declared_match(cue, index, first, words, tokens))
 
-  role: Role = if cue.is_empty() { :whole } else { :after_cue }
+  role: Role = if cue.is_empty() { :whole } else { :last }
   reading = try @patterns[index].read(tokens[first + cue.size..], role)
   span = try unquoted_span(words, first, first + cue.size + reading.words.size)
   phrase = Phrase {
@@ -172,7 +172,7 @@ pub spec fn Matcher.declares(
   first < tokens.size and any index in 0..@patterns.size {
     (not @field.needs_cue and identical(@declared_match([], index, first, words, tokens), found))
       or any each in @cues {
-        each.read(tokens[first..], :cue) is some(cue)
+        each.read(tokens[first..], :first) is some(cue)
           and identical(@declared_match(cue.words, index, first, words, tokens), found)
       }
   }
@@ -189,7 +189,7 @@ pub spec fn Matcher.is_covered(
   first >= tokens.size or every index in 0..@patterns.size {
     (@field.needs_cue or @covers(matches, [], index, first, words, tokens))
       and every each in @cues {
-        if each.read(tokens[first..], :cue) is some(cue) {
+        if each.read(tokens[first..], :first) is some(cue) {
           @covers(matches, cue.words, index, first, words, tokens)
         }
       }
@@ -223,7 +223,7 @@ spec fn Matcher.declared_match(
   opaque
 
   if index >= @patterns.size or first + cue.size > tokens.size { return none }
-  role: Role = if cue.size > 0 { :after_cue } else { :whole }
+  role: Role = if cue.size > 0 { :last } else { :whole }
   reading = try @patterns[index].read(tokens[first + cue.size..], role)
   last = first + cue.size + reading.words.size - 1
   if not (first <= last < words.size) or words[first..=last].any(word => word.is_quoted) {

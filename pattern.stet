@@ -99,11 +99,11 @@ fn letters_in(chars: [Char]) -> List<Bool> {
 // What a pattern matched: each word in lower case, and each placeholder's text in its own case.
 pub data Reading { words: List<Text> = [], captures: List<Text> = [] }
 
-// Which part of a match a pattern is read as.
-pub type Role = whole | cue | after_cue
+// Which part of a run of words a pattern is read as. A cue is the first, and its value the last.
+pub type Role = whole | first | middle | last
 
 // Matches the pattern against the first of the tokens. Punctuation is ignored only at the outer
-// edges of the match, so that it doesn't run from one clause into the next.
+// edges of the run, so that it doesn't run from one clause into the next.
 pub fn Pattern.read(self, tokens: [Token], role: Role) -> Reading? {
   claim if result is some(reading) { reading.words.size == @words.size <= tokens.size }
 
@@ -112,8 +112,8 @@ pub fn Pattern.read(self, tokens: [Token], role: Role) -> Reading? {
   var reading = Reading {}
   for index, spellings in @words {
     token = tokens[index]
-    is_first = index == 0 and role is not :after_cue
-    is_last = index == @words.size - 1 and role is not :cue
+    is_first = index == 0 and role is :whole | :first
+    is_last = index == @words.size - 1 and role is :whole | :last
     edges = Edges {
       latest_start: if is_first { token.core_start } else { 0 },
       earliest_end: if is_last { token.core_end } else { token.chars.size },

@@ -86,6 +86,14 @@ test "each mark that a sentence puts after a match is ignored there, and only th
   expect captured("high noon", "high{mark} noon") == "no match"
 }
 
+test "a mark is ignored only at an outer edge of the run that the pattern is part of" {
+  role = each(Role.all)
+  noon = Pattern.new("noon")
+  expect noon.read([Token.new("noon")], role) is not none
+  expect (noon.read([Token.new("(noon")], role) is not none) == (role is :whole | :first)
+  expect (noon.read([Token.new("noon)")], role) is not none) == (role is :whole | :last)
+}
+
 test "no other mark is ignored" {
   mark = each(`"#$%&'*+-/<=>@\^_{|}~–—«»。`.char_list())
   expect captured("<text>", "{mark}noon{mark}") == "{mark}noon{mark}"
