@@ -1,5 +1,6 @@
 // What an application declares about a field, and finding that field's matches in a line.
 
+import ./hint { Hint, Site }
 import ./pattern { Mistake, Pattern, Role, Token }
 import ./span { Span }
 import ./words { Word, are_in_order, is_claimable, unquoted_span }
@@ -21,6 +22,8 @@ pub data Field<Value> {
   can_repeat: Bool = false,
   // Gives the points to add for a phrase that the converter accepted, and the value that it gave.
   rating: (fn(Phrase, Value) -> Int)? = none,
+  // All those that apply to a match are added to its score, once each.
+  hints: List<Hint> = [],
 }
 
 // The words that one of a field's patterns matched. Their literal text is the pattern's own, so a
@@ -63,15 +66,18 @@ pub type Matcher<Value: Owned> {
   pub readonly field: Field<Value>,
   patterns: List<Pattern>,
   cues: List<Pattern>,
+  hints: List<Pattern>,
 }
   claim are_compiled(@patterns, @field.patterns) and are_compiled(@cues, @field.cues)
+  claim are_compiled(@hints, @field.hints.map(each => each.pattern))
 
 pub fn Matcher.new(take field: Field<Value>) -> Matcher<Value> fails FieldError {
   if field.patterns.is_empty() { fail :no_patterns(field.name) }
   if field.needs_cue and field.cues.is_empty() { fail :no_cues(field.name) }
   patterns = compile(field.name, field.patterns)
   cues = compile(field.name, field.cues)
-  Matcher { field, patterns, cues }
+  hints = compile(field.name, field.hints.map(each => each.pattern))
+  Matcher { field, patterns, cues, hints }
 }
 
 fn compile(name: Str, sources: [Text]) -> List<Pattern> fails FieldError {
@@ -154,8 +160,22 @@ fn Matcher.match_after(
   var score = i128(@field.score)
   if not cue.is_empty() { score += @field.cue_score }
   if @field.rating is some(rating) { score += rating(phrase, value) }
+  score += @hint_points(Site { words, tokens, start: first + cue.size, pattern: @patterns[index] })
   if score < 0 { return none }
   Match { field: @field.name, value, span, score: Int(score) }
+}
+
+fn Matcher.hint_points(self, site: Site) -> i128 {
+  claim result == @declared_points(site, @hints.size)
+
+  var points = i128(0)
+  for at, each in @field.hints {
+    invariant points == @declared_points(site, at)
+
+    if site.has_hint(@hints[at], each.side, @cues) { points += each.points }
+  }
+
+  points
 }
 
 // The claims above are written in terms of these definitions.
@@ -234,9 +254,11 @@ spec fn Matcher.declared_match(
 
   phrase = Phrase { pattern: index, cue, words: reading.words, captures: reading.captures }
   value = try @field.convert(phrase)
+  site = Site { words, tokens, start: first + cue.size, pattern: @patterns[index] }
   score = @field.score
     + (if cue.size > 0 { @field.cue_score } else { 0 })
     + (if @field.rating is some(rating) { rating(phrase, value) } else { 0 })
+    + @declared_points(site, @hints.size)
   if not (0 <= score <= Int.max_value()) { return none }
 
   Match {
@@ -245,6 +267,19 @@ spec fn Matcher.declared_match(
     span: Span { start: words[first].span.start, end: words[last].span.end },
     score,
   }
+}
+
+// What the first `count` hints are worth. Each that applies counts once.
+spec fn Matcher.declared_points(self, site: Site, count: Int) -> Int {
+  range_list(0, count).sum(at => {
+    if @field.hints.get(at) is some(each)
+        and @hints.get(at) is some(pattern)
+        and site.is_hinted(pattern, each.side, @cues) {
+      each.points
+    } else {
+      0
+    }
+  })
 }
 
 spec fn are_compiled(patterns: [Pattern], sources: [Text]) -> Bool {

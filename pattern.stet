@@ -40,6 +40,9 @@ pub fn Pattern.new(source: Str) -> Pattern fails Mistake {
   Pattern { words }
 }
 
+// How many words it reads.
+pub fn Pattern.size(self) -> Size { @words.size }
+
 fn read_spellings(chars: [Char]) -> List<Spelling> fails Mistake {
   var spellings = List<Spelling>(), parts = List<Part>(), at = 0
   while at < chars.size {

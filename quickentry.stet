@@ -5,6 +5,7 @@ pub module
 
 import ./dismissals { Dismissals }
 import ./field { Matcher }
+import ./hint
 import ./pattern { Token }
 import ./quotes
 import ./selection { Candidate }
@@ -13,9 +14,11 @@ import ./words { Word }
 
 pub type Field<Value> = field.Field<Value>
 pub type FieldError = field.FieldError
+pub type Hint = hint.Hint
 pub type Match<Value> = field.Match<Value>
 pub type PatternMistake = pattern.Mistake
 pub type Phrase = field.Phrase
+pub type Side = hint.Side
 pub type Span = span.Span
 
 // A parsed line. Its matches are in the order that they were typed.

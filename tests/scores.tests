@@ -1,6 +1,6 @@
 // How a field weighs its matches.
 
-import quickentry { Field, Parser, Phrase, Span }
+import quickentry { Field, Hint, Parser, Phrase, Side, Span }
 
 fn read_number(phrase: Phrase) -> Int? { phrase.captures[0].to_int() }
 
@@ -70,4 +70,105 @@ test "sets are compared exactly, though their totals are too large for an Int" {
   single = Field { ..number(0), rating: less_ten }
   expect scored([single, Field { ..single, name: "other" }], "{next} {next} {most}")
     == "{next}[{next} = {next - 10}][{most} = {most - 10}]"
+}
+
+fn hinted(pattern: Str, side: Side, cues: [Text] = []) -> Field<Int> {
+  Field { ..number(1), cues, hints: [Hint { pattern, side, points: 5 }] }
+}
+
+// Whether the one hint of a field from `hinted` applied to the line's match.
+fn applies(field: Field<Int>, line: Str) -> Bool {
+  [found] = Parser<Int>.new([field]).parse(line).matches else panic("one match")
+  found.score > 5
+}
+
+test "a hint reads any word that isn't quoted, claims none, and counts once" {
+  tag = Field { ..number(1), name: "tag", patterns: ["#<text>"], convert: read_size }
+  fields = [hinted("<text>", :before, ["at"]), tag]
+  expect scored(fields, "a 7") == "a[7 = 6]"
+  expect scored(fields, "a 7", [Span { start: 0, end: 1 }]) == "a[7 = 6]"
+  expect scored(fields, `"a" 7`) == `"a"[7 = 1]`
+  expect scored(fields, "7") == "[7 = 1]"
+  expect scored(fields, "lunch at 7") == "lunch[at 7 = 7]"
+  expect scored(fields, "at 7") == "[at 7 = 7]"
+  expect scored(fields, "#a 7") == "[#a = 1][7 = 6]"
+}
+
+fn read_size(phrase: Phrase) -> Int? { phrase.captures[0].size }
+
+fn before_a_cue(line: Str) -> Bool {
+  applies(hinted("big table", :before, ["for", "set for", "of:", "<text>x<text>"]), line)
+}
+
+test before_a_cue {
+  "BIG Table 2"         => true
+  "(big table 2)."      => true
+  "big table for 2"     => true
+  "big table set for 2" => true
+  "big table of: 2"     => true
+  "big table axe 2"     => true
+  "table 2"             => false
+  "2 big table"         => false
+  "big table near 2"    => false
+  "big table for for 2" => false
+  "big, table 2"        => false
+  "big table, 2"        => false
+  "big table , 2"       => false
+  "big table (2)"       => false
+  "big table, for 2"    => false
+  "big table (for 2)"   => false
+  "big table for, 2"    => false
+  "big table for (2)"   => false
+  `big table "axe" 2`   => false
+}
+
+fn after_a_value(line: Str) -> Bool { applies(hinted("<text> guests", :after, ["for"]), line) }
+
+test after_a_value {
+  "2 more guests"        => true
+  "(for 2 more Guests)!" => true
+  "2 guests"             => false
+  "more guests 2"        => false
+  "2 for more guests"    => false
+  "2, more guests"       => false
+  "for 2, more guests"   => false
+  "2 (more guests)"      => false
+  "2 more, guests"       => false
+  `2 "more" guests`      => false
+}
+
+test "punctuation between a hint and its value may be in the pattern that reads its word" {
+  expect applies(hinted("no.", :before), "no. 5")
+  expect applies(hinted("(net", :after), "5 (net)")
+  expect applies(Field { ..hinted("room", :before), patterns: ["(<digits>)"] }, "room (5)")
+  expect not applies(Field { ..hinted("room", :before), patterns: ["(<digits>)"] }, "room ((5)")
+  expect applies(Field { ..hinted("long", :after), patterns: ["<digits> ft|ft."] }, "5 ft. long")
+  expect applies(hinted("grand", :before, ["total:"]), "grand total: 5")
+  expect not applies(hinted("total", :before, ["total:"]), "grand total: 5")
+}
+
+test "a hint sees across a dismissed cue or space" {
+  field = hinted("table", :before, ["for"])
+  expect scored([field], "table for 2", [Span { start: 5, end: 10 }]) == "table for[2 = 6]"
+}
+
+test "matches may share a hint's words" {
+  hints = Side.all.map(side => Hint { pattern: "by", side, points: 5 })
+  expect scored([Field { ..number(1), hints, can_repeat: true }], "2 by 4") == "by[2 = 6][4 = 6]"
+}
+
+test "all the points add up exactly, in any order" {
+  (most, least) = (Int.max_value(), Int.min_value())
+  points: List<Int> = each([most, most, least, least, 5], [least, least, 5, most, most])
+  hints = points.map(worth => Hint { pattern: "a", side: :before, points: worth })
+  expect scored([Field { ..number(1), rating: less_ten, hints }], "a 7") == "a[7 = 1]"
+  expect scored([Field { ..number(1), rating: less_ten, hints }], "a 5") == "a 5"
+}
+
+test "a mistake in a hint's pattern is refused" {
+  expect Parser<Int>.new([hinted("<nope>", each(Side.all))]) fails :bad_pattern(
+    "number",
+    "<nope>",
+    :unknown_placeholder("nope"),
+  )
 }
