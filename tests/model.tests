@@ -1,6 +1,6 @@
 // Compares the parser, as its users see it, with a model that tries every reading of a line.
 
-import quickentry { Field, Match, Parser, Phrase, Span }
+import quickentry { Field, Hint, Match, Parser, Phrase, Side, Span }
 
 // The words that a line is made of.
 table Token | lower: Str | upper: Str {
@@ -39,6 +39,8 @@ type Points = u32 where it <= 3
 type Refusal = nothing | first_pattern | uncued | word(Token)
 type Weight = Int where -3 <= it <= 3
 type Rating = unrated | flat(Weight) | per_word(Weight) | if_cued(Weight)
+data Clue { slots: Slots, side: Side, points: Weight }
+type Clues = List<Clue> where it.size <= 3
 
 data Rule {
   patterns: Patterns,
@@ -48,6 +50,7 @@ data Rule {
   can_repeat: Bool,
   refusal: Refusal,
   rating: Rating,
+  clues: Clues,
 }
 
 type Rules = List<Rule> where it.size <= 4
@@ -86,6 +89,33 @@ test "a lone field matches each stretch of a line as the model does" (rule: Rule
     for first in 0..end {
       expect_model([Rule { ..rule, can_repeat: true }], line[first..end])
     }
+  }
+}
+
+// A generated hint seldom has a cue and a value beside it, so these are all tried.
+test "hints weigh a value as the model does, however the words around it are marked" {
+  rule = Rule {
+    patterns: [[:number]],
+    cueing: :optional([[:b]]),
+    score: 1,
+    cue_score: 1,
+    can_repeat: true,
+    refusal: :nothing,
+    rating: :unrated,
+    clues: [
+      Clue { slots: [:a], side: :before, points: 3 },
+      Clue { slots: [:letters], side: :before, points: -2 },
+      Clue { slots: [:a], side: :after, points: 1 },
+    ],
+  }
+
+  tokens: List<Token> = [:a, each(Token.all), :number, :a]
+  for markings in 0..6.pow(tokens.size) {
+    line = List.filled_by(tokens.size, at => {
+      Typed { token: tokens[at], is_upper: false, marking: u8(3 + markings / 6.pow(at) % 6) }
+    })
+
+    expect_model([rule], line)
   }
 }
 
@@ -132,6 +162,9 @@ fn as_field(index: Size, rule: Rule) -> Field<Phrase> {
     needs_cue: rule.cueing is :needed(_),
     can_repeat: rule.can_repeat,
     rating: if rule.rating is :unrated { none } else { rate(_, _, rule.rating) },
+    hints: rule.clues.map(clue => {
+      Hint { pattern: spelled(clue.slots), side: clue.side, points: clue.points }
+    }),
   }
 }
 
@@ -172,8 +205,8 @@ fn best_reading(rules: [Rule], line: [Typed], picks: [Pick], first: Size) -> Lis
 
       // Of a rule's ways to take the same words, only the first of the best could be preferred.
       ways = phrases_for(rule, line[first..end])
-      phrase = ways.sorted_by(way => -score_of(rule, way)).first() else continue
-      pick = Pick { rule: index, first, end, score: score_of(rule, phrase), phrase }
+      phrase = ways.sorted_by(way => -score_of(rule, way, line, end)).first() else continue
+      pick = Pick { rule: index, first, end, score: score_of(rule, phrase, line, end), phrase }
       if pick.score < 0 { continue }
       readings.push(best_reading(rules, line, picks + [pick], end))
     }
@@ -188,19 +221,43 @@ fn best_reading(rules: [Rule], line: [Typed], picks: [Pick], first: Size) -> Lis
   best
 }
 
-fn score_of(rule: Rule, phrase: Phrase) -> Int {
+// The phrase's words are those just before `end`.
+fn score_of(rule: Rule, phrase: Phrase, line: [Typed], end: Size) -> Int {
   cue_score = if phrase.cue.is_empty() { 0 } else { Int(rule.cue_score) }
-  Int(rule.score) + cue_score + rate(phrase, phrase, rule.rating)
+  clues = rule.clues.filter(clue => applies(clue, rule, line, end - phrase.words.size, end))
+  Int(rule.score) + cue_score + rate(phrase, phrase, rule.rating) + clues.sum(clue => clue.points)
+}
+
+// Whether the clue applies to the value from `start` up to `end`.
+fn applies(clue: Clue, rule: Rule, line: [Typed], start: Size, end: Size) -> Bool {
+  if clue.side is :after {
+    next = line[end..].first_items(clue.slots.size)
+    return spells(clue.slots, next) and is_unbroken(line[end - 1..end + next.size])
+  }
+
+  for far in 0..start {
+    words = line[far..start]
+    does_fit = spells(clue.slots, words) or rule.cues().any(cue => spells(clue.slots + cue, words))
+    if does_fit and is_unbroken(line[far..=start]) { return true }
+  }
+
+  false
+}
+
+fn spells(slots: [Slot], words: [Typed]) -> Bool { phrase_for(0, [], slots, words) is not none }
+
+// Whether no word is quoted, and there's no punctuation between two of them.
+fn is_unbroken(words: [Typed]) -> Bool {
+  not words.any(word => word.is_quoted())
+    and not words[1..].any(word => word.has_bracket())
+    and not words[..words.size - 1].any(word => word.has_comma())
 }
 
 // Each way in which the rule matches exactly these words, in the order that it declares them.
 fn phrases_for(rule: Rule, words: [Typed]) -> List<Phrase> {
   var phrases = List<Phrase>()
-  if words.any(word => word.is_quoted() or word.is_dismissed()) { return phrases }
-  if words[1..].any(word => word.has_bracket()) { return phrases }
-  if words[..words.size - 1].any(word => word.has_comma() or word.is_before_dismissed_space()) {
-    return phrases
-  }
+  if not is_unbroken(words) or words.any(word => word.is_dismissed()) { return phrases }
+  if words[..words.size - 1].any(word => word.is_before_dismissed_space()) { return phrases }
 
   var cues: List<List<Slot>> = rule.cues().map(cue => copy cue[..])
   if rule.cueing is not :needed(_) { cues.push([]) }
