@@ -3,7 +3,7 @@
 //     demo 'lunch with Sam 12 at noon #work'
 //     demo 'watch high noon on friday' --dismiss time
 
-import quickentry { Entry, Field, Parser, Phrase }
+import quickentry { Entry, Field, Hint, Parser, Phrase }
 import system
 import time { Date, TimeOfDay }
 import zone
@@ -43,6 +43,12 @@ fn planner(today: Date) -> Parser<Detail> {
       cues: ["for"],
       score: 2,
       convert: read_amount,
+      rating: rate_amount,
+      hints: [
+        Hint { pattern: "chapter|room|flight|table", side: :before, points: -4 },
+        Hint { pattern: "people|tickets", side: :after, points: -4 },
+        Hint { pattern: "total", side: :after, points: 2 },
+      ],
     },
     Field { name: "tag", patterns: ["#<text>"], score: 1, convert: read_tag, can_repeat: true },
   ])
@@ -92,6 +98,12 @@ fn read_amount(phrase: Phrase) -> Detail? {
 // "1,20" and "0,125" aren't, and were probably typed with a decimal comma.
 fn are_thousands(groups: [Str]) -> Bool {
   groups[0].size <= 3 and not groups[0].starts_with("0") and groups[1..].all(each => each.size == 3)
+}
+
+// "$45" is surely money, and "12.50" probably is.
+fn rate_amount(phrase: Phrase, _amount: Detail) -> Int {
+  typed = phrase.words[0]
+  if typed.has('$') { 3 } else if typed.has('.') { 2 } else { 0 }
 }
 
 fn read_tag(phrase: Phrase) -> Detail? { :tag(phrase.captures[0]) }

@@ -1,3 +1,5 @@
+import quickentry { Span }
+
 fn on_a_thursday(line: Str, dismissed_field: Str? = none) -> List<Text> {
   report(line, dismissed_field, Date { year: 2027, month: 1, day: 7 }).lines().map(row => "{row}")
 }
@@ -129,4 +131,52 @@ test "a number's commas have to be just where they'd be printed" {
     is_amount = digits.to_int() is some(number) and typed == number.with_commas()
     expect (typed, on_a_thursday("${typed}").size == 2) == (typed, is_amount)
   }
+}
+
+// Gives the title, and then each match's value and score.
+fn scored(line: Str, dismissed: [Span] = []) -> Text {
+  entry = planner(Date { year: 2027, month: 1, day: 7 }).parse(line, dismissed)
+  taken = entry.matches.map(found => match found.value {
+    :day(date) => "[{date} = {found.score}]"
+    :time(clock) => "[{clock.hour}:{clock.minute.zero_pad(2)} = {found.score}]"
+    :amount(money) => "[{money} = {found.score}]"
+    :tag(name) => "[#{name} = {found.score}]"
+  })
+
+  entry.title + taken.join("")
+}
+
+test "the amount is the number that looks most like money" {
+  expect scored("buy 2 coffees $45") == "buy 2 coffees[45.00 = 5]"
+  expect scored("3 coffees 12.50") == "3 coffees[12.50 = 4]"
+  expect scored("dinner for 4 at 7 $120") == "dinner for 4[7:00 = 4][120.00 = 5]"
+  expect scored("gas 40 pump 6") == "gas pump 6[40.00 = 2]"
+  expect scored("12.50 or ($1,200.50)") == "12.50 or[1200.50 = 5]"
+  expect scored("lunch 1,200.") == "lunch[1200.00 = 2]"
+}
+
+test "a number that names something is no amount, unless it looks like money" {
+  expect scored("read Chapter 7 by monday") == "read Chapter 7[2027-01-11 = 5]"
+  expect scored("flight 815 $420") == "flight 815[420.00 = 5]"
+  expect scored("flight 420.50") == "flight[420.50 = 0]"
+}
+
+test "a hint looks past the amount's cue, even one that's dismissed" {
+  expect scored("table for 2 at 7pm") == "table for 2[19:00 = 4]"
+  expect scored("room for $80") == "room[80.00 = 2]"
+  expect scored("room for $80", [Span { start: 5, end: 8 }]) == "room for[80.00 = 1]"
+}
+
+test "the word after a number counts too, and stays in the title" {
+  expect scored("4 coffees 18 total") == "4 coffees total[18.00 = 4]"
+  expect scored("room $90 total") == "room total[90.00 = 3]"
+  expect scored("dinner for 4 people") == "dinner for 4 people"
+}
+
+test "only punctuation between a hint and the number stops the hint" {
+  expect scored("(room 204)") == "(room 204)"
+  expect scored("2 tickets!") == "2 tickets!"
+  expect scored("book room, 204") == "book room,[204.00 = 2]"
+  expect scored("room (204)") == "room[204.00 = 2]"
+  expect scored("lunch 12, tickets later") == "lunch tickets later[12.00 = 2]"
 }
