@@ -1,6 +1,6 @@
 // Parses lines far larger than anyone would type, and checks each answer's size.
 
-import quickentry { Field, Parser, Phrase, Span }
+import quickentry { Field, Hint, Parser, Phrase, Side, Span }
 
 fn first_capture(phrase: Phrase) -> Text? { phrase.captures[0] }
 
@@ -28,6 +28,26 @@ fn labeled(count: Size) -> Parser<Text> {
   Parser<Text>.new(fields)
 }
 
+fn rate_size(_phrase: Phrase, value: Text) -> Int { value.size }
+
+// A repeatable number, whose hints read whatever is beside it, and rule it out after "table".
+fn hinted() -> Parser<Text> {
+  hints = Side.all.map(side => Hint { pattern: "<text>", side, points: 5 })
+  Parser<Text>.new([
+    Field {
+      name: "number",
+      patterns: ["<digits>"],
+      cues: ["for"],
+      cue_score: 0,
+      score: 0,
+      convert: first_capture,
+      can_repeat: true,
+      rating: rate_size,
+      hints: hints + [Hint { pattern: "table", side: :before, points: -20 }],
+    },
+  ])
+}
+
 fn labels(count: Size) -> Text { List.filled_by(count, index => "f{index}:x ").join("") }
 
 fn run(case: Str, parser: Parser<Text>, line: Str, match_count: Size, dismissed: [Span] = []) {
@@ -50,6 +70,18 @@ fn run_with_many_dismissals() {
   if Clock.monotonic() - between > (between - started) * 10 { panic("dismissals are too slow") }
 }
 
+// Ten times the line should take ten times as long. Looking through it for each match's hints would
+// take a hundred times.
+fn run_with_many_hints() {
+  phrase = "table for 2 lunch for 3 "
+
+  started = Clock.monotonic()
+  run("10,000 hinted numbers", hinted(), phrase.repeat(5000), 5000)
+  between = Clock.monotonic()
+  run("100,000 hinted numbers", hinted(), phrase.repeat(50_000), 50_000)
+  if Clock.monotonic() - between > (between - started) * 50 { panic("hints are too slow") }
+}
+
 fn main() {
   run("an everyday line", labeled(4), "lunch with Sam {labels(3)} #work", 4)
   run("pasted text", labeled(5), "some words and a #tag {labels(5)}".repeat(20_000), 20_005)
@@ -61,5 +93,7 @@ fn main() {
   run("16 fields, twice each", labeled(16), labels(16).repeat(2), 16)
   run("5 rivals for 10,000 numbers", rivals(5), "1 ".repeat(10_000), 5)
   run("12 rivals for 20 numbers", rivals(12), "1 ".repeat(20), 12)
+  run("a hint that reads one long word", hinted(), "1 {"a".repeat(1_000_000)} 2", 2)
   run_with_many_dismissals()
+  run_with_many_hints()
 }
