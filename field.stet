@@ -91,7 +91,7 @@ fn compile(name: Str, sources: [Text]) -> List<Pattern> fails FieldError {
 pub fn Matcher.matches_at(self, first: Size, words: [Word], tokens: [Token]) -> List<Match<Value>> {
   require first < tokens.size
   proved require are_in_order(words)
-  claim every found in result { is_claimable(found.span, words) }
+  claim every found in result { is_claimable(found.span, words) and found.score >= 0 }
 
   // They're all the matches that the field's declaration calls for, and no others.
   claim @is_covered(result, first, words, tokens)
@@ -141,7 +141,7 @@ fn Matcher.match_after(
   tokens: [Token],
 ) -> Match<Value>? {
   proved require are_in_order(words)
-  claim if result is some(found) { is_claimable(found.span, words) }
+  claim if result is some(found) { is_claimable(found.span, words) and found.score >= 0 }
   claim identical(result, @declared_match(cue, index, first, words, tokens))
 
   role: Role = if cue.is_empty() { :whole } else { :last }

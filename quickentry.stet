@@ -128,7 +128,10 @@ fn Parser.find_matches(
   dismissed: [Span],
 ) -> List<Match<Value>> {
   proved require words.are_in_order(line_words)
-  claim every each in result { words.is_claimable(each.span, line_words) }
+  claim every each in result {
+    words.is_claimable(each.span, line_words) and each.score >= 0
+  }
+
   claim every each in result {
     @declares(each, line_words, tokens) and not is_dismissed(each.span, dismissed)
   }
@@ -151,7 +154,10 @@ fn Parser.find_matches(
 // Returns the matches of every field at every word, whether or not they were dismissed.
 fn Parser.all_matches(self, line_words: [Word], tokens: [Token]) -> List<Match<Value>> {
   proved require words.are_in_order(line_words)
-  claim every each in result { words.is_claimable(each.span, line_words) }
+  claim every each in result {
+    words.is_claimable(each.span, line_words) and each.score >= 0
+  }
+
   claim every each in result { @declares(each, line_words, tokens) }
   claim every each: Match<Value> {
     if @declares(each, line_words, tokens) { is_listed(each, result) }
