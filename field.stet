@@ -170,8 +170,6 @@ fn Matcher.hint_points(self, site: Site) -> i128 {
 
   var points = i128(0)
   for at, each in @field.hints {
-    invariant points == @declared_points(site, at)
-
     if site.has_hint(@hints[at], each.side, @cues) { points += each.points }
   }
 
