@@ -53,12 +53,14 @@ demo/main.stet is a larger start, with days, times and money. Build it with
 |-|-|
 | `name` | Given back in each of its matches. No two fields may share one. |
 | `patterns` | What the value looks like. |
-| `score` | What each match is worth, however many words it has. |
+| `score` | What each match starts with, however many words it has. |
 | `convert` | Turns a `Phrase` into your value, or refuses it. It's called for matches that lose, too. Give it context as in `read_day(_, today)`. |
 | `cues` | Patterns for words that may come just before the value. A cue is claimed with the match. |
 | `cue_score` | What a cue adds to the score. The default is 1. |
 | `needs_cue` | If true, the field matches only after a cue. |
 | `can_repeat` | If true, a line can have several. The default is single-valued. |
+| `rating` | Optional. A function that gives a match points, from its `Phrase` and its value. |
+| `hints` | Patterns that give a match points if they read the words beside its value. |
 
 A `Phrase` has the index of the `pattern` that matched, the `cue` and the `words` in lower case, and
 the placeholders' `captures`. `Parser.new` fails with a `FieldError` for a mistake in a declaration.
@@ -85,6 +87,61 @@ part of its match, so in `at (noon)` only `(noon)` matches, and `at` stays in th
 
 A word is read by the first of its spellings that fits, even if the converter refuses that reading.
 To have each one tried, use separate patterns: `["#<text>", "<text>"]` and not `["#<text>|<text>"]`.
+
+## Ratings and hints
+A match's score is its field's `score`, plus `cue_score` if it takes a cue, plus its rating and the
+points of each hint that applies. Points are `Int`s, and may be negative. A match below 0 is never
+taken. A rating judges the match itself, and a hint judges the words beside it:
+
+```stet
+import local/quickentry { Field, Hint, Parser, Phrase }
+
+fn read_amount(phrase: Phrase) -> Int? { phrase.captures[0].to_int() }
+fn rate_amount(phrase: Phrase, _amount: Int) -> Int { if phrase.pattern == 0 { 3 } else { 0 } }
+
+fn main() {
+  parser = Parser<Int>.new([
+    Field {
+      name: "amount",
+      patterns: ["$<digits>", "<digits>"],
+      cues: ["for"],
+      score: 2,
+      convert: read_amount,
+      rating: rate_amount,
+      hints: [
+        Hint { pattern: "chapter|table", side: :before, points: -4 },
+        Hint { pattern: "total", side: :after, points: 2 },
+      ],
+    },
+  ])
+
+  for line in ["buy 2 coffees $45", "4 coffees 18 total", "table for 2"] {
+    entry = parser.parse(line)
+    Console.print("{entry.title} {entry.matches.map(found => (found.value, found.score))}")
+  }
+}
+```
+```text
+buy 2 coffees [(45, 5)]
+4 coffees total [(18, 4)]
+table for 2 []
+```
+
+Choose a **cue** for a word that belongs to the value and should leave the title with it, like the
+`at` in `at noon`, or that the field can't do without. Choose a **hint** for a word that should stay
+in the title, that comes after the value, or that counts against the match.
+
+- A rating is never called for a match that the converter refused. It is for matches that lose.
+- A hint applies if its pattern reads the words right next to the value, which is the match without
+  its cue. It counts once, however many ways it fits.
+- A hint before also looks past any one of the field's cues, whether or not the match takes that cue.
+- Punctuation at a hint's far edge is ignored. Any between it and the value stops it, unless that's
+  in the pattern of the hint, the cue or the value. So the hint `table` applies in `(table 2)`, but not
+  in `table, 2` or `table (2)`.
+- A hint neither reads nor looks past a quoted word. It does read dismissed words, and words that
+  another match takes or another hint reads.
+- The sum is exact, but `parse` panics if one match's score is too large for an `Int`. So if a rating
+  grows with a number that the user typed, keep it clear of `Int.max_value()`.
 
 ## Quotes and dismissals
 No field gets a word that overlaps a span in `dismissed`, or that's in one of these pairs of marks:
@@ -116,17 +173,17 @@ that the edit replaced and `new_size` is the size of what went in.
 
 ## Cost
 There's no limit on the work, and the answer is always exact. Time and memory grow roughly in step
-with the line plus the number of dismissals, but can double with each single-valued field that has
-several matches in the line. An everyday line takes about 25 µs. It's worst when those fields all
-want the same words:
+with the line plus the number of dismissals, with or without hints, but can double with each
+single-valued field that has several matches in the line. An everyday line takes about 25 µs. It's
+worst when those fields all want the same words:
 
 | Single-valued fields that each match any number | Line | Time | Memory |
 |-|-|-|-|
-| 5 | 10,000 numbers, 20 KB | 0.3 s | 140 MB |
-| 5 | 100,000 numbers, 200 KB | 3 s | 1.4 GB |
-| 12 | 20 numbers, 40 bytes | 0.2 s | 70 MB |
-| 16 | the same | 5 s | 1.4 GB |
-| 18 | the same | 32 s | 6 GB |
+| 5 | 10,000 numbers, 20 KB | 0.3 s | 170 MB |
+| 5 | 100,000 numbers, 200 KB | 3 s | 1.7 GB |
+| 12 | 20 numbers, 40 bytes | 0.2 s | 90 MB |
+| 16 | the same | 5 s | 1.6 GB |
+| 18 | the same | 32 s | 7 GB |
 
 So if you parse strangers' input, keep to a few fields and limit its length.
 
@@ -137,12 +194,18 @@ For any fields, line and dismissals, when `parse` returns:
 - No word serves two fields, and each match is made of whole words.
 - A single-valued field is filled at most once.
 - No match takes a dismissed word or space, or a word that was found to be quoted.
-- The title is exactly the words that no match took, in their order, joined by spaces.
+- The title is exactly the words that no match took, in their order, joined by spaces. So a hint
+  takes nothing from it.
 - Each match is one that its field declares. It covers the words that one of the field's patterns
-  reads, after one of its cues, or after none if it doesn't need one. It has the declared score, and
-  the value that the converter gave.
-- No compatible set scores higher, of all the matches that the fields declare on words that aren't
-  dismissed or found to be quoted. So no field, pattern, cue or place in the line is overlooked.
+  reads, after one of its cues, or after none if it doesn't need one. It has the value that the
+  converter gave.
+- Each match's score is exactly the sum of its field's score, any cue's, its rating and its hints,
+  whatever is dismissed or chosen. It's never below 0.
+- A hint counts, once, exactly if its pattern reads the words next to the value, or for a hint before,
+  those next to one cue that's just before the value. None of those words was found to be quoted.
+- No compatible set scores higher, of all the matches that the fields declare with a score of 0 or
+  more, on words that aren't dismissed or found to be quoted. So no field, pattern, cue or place in
+  the line is overlooked.
 - No match takes text in a double quotation, however it's nested. Those are all the pairs but `'…'`
   and `‘…’`, opened and closed by NOTES.md's rules.
 - Nor does one take text that's plainly in quotes. That means text:
@@ -158,21 +221,25 @@ For any fields, line and dismissals, when `parse` returns:
 - A double quotation stops at its closing mark. Other text is only found to be quoted if it lies
   between a `'` or `‘` and some later `'` or `’` that no letter or digit follows.
 
-It's also proved that `parse` comes to an end if your converters do. `after_edit` never panics, keeps
-exactly the same surviving bytes dismissed, and adds new ones only if the span goes on at both sides
-of the edit. The proofs are checked for the value types and converters that this folder uses.
+It's also proved that `parse` comes to an end if your converters and ratings do. `after_edit` never
+panics, keeps exactly the same surviving bytes dismissed, and adds new ones only if the span goes on
+at both sides of the edit. The proofs are checked for the value types, converters and ratings that
+this folder uses.
 
 ## What's only tested
 - **What one pattern reads at one place.** The proofs take that as given, so its syntax,
   placeholders, case, accents and punctuation rest on examples, and on a backtracking model of a word.
-  The proofs about quotes also take the list of ignored punctuation as given.
+  That includes which punctuation stops a hint. The proofs about quotes also take the list of ignored
+  punctuation as given.
 - **Which single marks pair up,** as in the part of a quotation that follows a nested one, and that
   no other text between single marks is quoted. All quoting is compared with a model, on every short
   line of a few alphabets and on generated long ones, and with what a generated line's writer meant.
 - **Ties.** The whole parser is compared with a model that tries every reading of a line, with
-  placeholders, several cues, converters that refuse, punctuation, quotes and dismissals.
+  placeholders, several cues, converters that refuse, ratings, hints, punctuation, quotes and
+  dismissals.
 - **Which declarations `Parser.new` accepts.**
-- **The demo's times and amounts.**
+- **The demo's times and amounts,** and how it weighs them.
 - **That `parse` doesn't panic.** Some of its indexes and sums are checked as it runs. A panic in
-  your converter passes through it.
-- **Cost.** test/large.stet parses very large lines, and fails if dismissals slow one tenfold.
+  your converter or rating passes through it, and a score that's too large for an `Int` causes one.
+- **Cost.** test/large.stet parses very large lines, and fails if dismissals slow one tenfold, or if
+  with hints ten times the line takes fifty times as long.
