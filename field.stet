@@ -166,7 +166,7 @@ fn Matcher.match_after(
 }
 
 fn Matcher.hint_points(self, site: Site) -> i128 {
-  claim result == @declared_points(site, @hints.size)
+  claim result == @declared_points(site)
 
   var points = i128(0)
   for at, each in @field.hints {
@@ -256,7 +256,7 @@ spec fn Matcher.declared_match(
   score = @field.score
     + (if cue.size > 0 { @field.cue_score } else { 0 })
     + (if @field.rating is some(rating) { rating(phrase, value) } else { 0 })
-    + @declared_points(site, @hints.size)
+    + @declared_points(site)
   if not (0 <= score <= Int.max_value()) { return none }
 
   Match {
@@ -267,9 +267,9 @@ spec fn Matcher.declared_match(
   }
 }
 
-// What the first `count` hints are worth. Each that applies counts once.
-spec fn Matcher.declared_points(self, site: Site, count: Int) -> Int {
-  range_list(0, count).sum(at => {
+// What the hints are worth. Each that applies counts once.
+spec fn Matcher.declared_points(self, site: Site) -> Int {
+  range_list(0, @hints.size).sum(at => {
     if @field.hints.get(at) is some(each)
         and @hints.get(at) is some(pattern)
         and site.is_hinted(pattern, each.side, @cues) {
