@@ -1,9 +1,9 @@
 # Notes
 
 ## Open questions
-- **What of a score that's too large for an `Int`?** Points are any `Int`, and are added exactly. But a
-  match's `score` is an `Int` too, so `parse` panics if one match comes to more than 2⁶³ − 1. The
-  alternative is to make `score` an `i128`, which would break callers that use it as an `Int`.
+- **May several matches each take a separator from the front of the title?** The ticket's cases show
+  only one. Here the rule is applied again whenever it uncovers another, so `friday - - noon - lunch`
+  gives the title `lunch`. Applying it just once would give `- lunch`.
 
 ## Rules that must always hold
 1. No word of my line is used for two fields.
@@ -15,8 +15,10 @@
 6. No other compatible set of matches scores higher than the one I get. There's no limit on the work.
 7. Once I've closed my quotation, the rest of my line is read as usual, within README.md's limits.
 8. Each match has exactly the score that my declaration gives it, whatever is dismissed or chosen, and
-   I never get one below 0.
+   I never get one below 0 or too large for an `Int`.
 9. The words that a hint reads stay in my title, unless a match takes them.
+10. Listing separators never changes which values I get, or their scores.
+11. No score, however large, makes parsing fail.
 
 ## Other rules
 - Of two sets with the same score, the winner is the one whose first differing match starts earlier,
@@ -61,9 +63,17 @@
   `total:` lets the hint `grand` see `grand total: 5`, but doesn't help the hint `total`.
 - Any of a value's spellings may supply that punctuation, not just the one that the converter got. So
   with `<digits> ft|ft.`, the hint `long` applies to `5 ft. long`.
+- Once the matches are chosen, each takes the separator just before it, or before its cue, unless
+  another match has that word. Then, for as long as the title begins with a separator that's just after
+  a match, that match takes it. None takes more than one on each side.
+- A word is a separator only if it's byte for byte one of those listed, so case counts, and so does how
+  an accent was typed. Any list is accepted. An entry that's empty or has a space in it does nothing.
+- A separator stays in the title if it's quoted or dismissed, or if a space between it and the match is
+  dismissed.
 - A repeatable field keeps duplicates, so `#a #a` gives two matches.
 - The demo's amounts may have commas that group thousands: before any point, one to three digits that
   don't start with 0, and then groups of exactly three. A number with any other comma is no amount.
 - The demo rates an amount 3 if it has a `$`, else 2 if it has a point, else 0. It takes off 4 after
   `chapter`, `room`, `flight` or `table`, and 4 before `people` or `tickets`, and adds 2 before `total`.
   The full stop in `12.` is no point.
+- The demo's separators are `-`, `–`, `—` and `|`.
