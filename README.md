@@ -90,8 +90,9 @@ To have each one tried, use separate patterns: `["#<text>", "<text>"]` and not `
 
 ## Ratings and hints
 A match's score is its field's `score`, plus `cue_score` if it takes a cue, plus its rating and the
-points of each hint that applies. Points are `Int`s, and may be negative. A match below 0 is never
-taken. A rating judges the match itself, and a hint judges the words beside it:
+points of each hint that applies. Points are `Int`s, and may be negative. A match is never taken if
+its score is below 0 or too large for an `Int`. A rating judges the match itself, and a hint judges the
+words beside it:
 
 ```stet
 import local/quickentry { Field, Hint, Parser, Phrase }
@@ -140,8 +141,7 @@ in the title, that comes after the value, or that counts against the match.
   in `table, 2` or `table (2)`.
 - A hint neither reads nor looks past a quoted word. It does read dismissed words, and words that
   another match takes or another hint reads.
-- The sum is exact, but `parse` panics if one match's score is too large for an `Int`. So if a rating
-  grows with a number that the user typed, keep it clear of `Int.max_value()`.
+- The sum is exact, so only the whole of it has to fit in an `Int`.
 
 ## Quotes and dismissals
 No field gets a word that overlaps a span in `dismissed`, or that's in one of these pairs of marks:
@@ -203,9 +203,9 @@ For any fields, line and dismissals, when `parse` returns:
   whatever is dismissed or chosen. It's never below 0.
 - A hint counts, once, exactly if its pattern reads the words next to the value, or for a hint before,
   those next to one cue that's just before the value. None of those words was found to be quoted.
-- No compatible set scores higher, of all the matches that the fields declare with a score of 0 or
-  more, on words that aren't dismissed or found to be quoted. So no field, pattern, cue or place in
-  the line is overlooked.
+- No compatible set scores higher, of all the matches that the fields declare with a score from 0 to
+  the largest `Int`, on words that aren't dismissed or found to be quoted. So no field, pattern, cue or
+  place in the line is overlooked.
 - No match takes text in a double quotation, however it's nested. Those are all the pairs but `'…'`
   and `‘…’`, opened and closed by NOTES.md's rules.
 - Nor does one take text that's plainly in quotes. That means text:
@@ -240,6 +240,6 @@ this folder uses.
 - **Which declarations `Parser.new` accepts.**
 - **The demo's times and amounts,** and how it weighs them.
 - **That `parse` doesn't panic.** Some of its indexes and sums are checked as it runs. A panic in
-  your converter or rating passes through it, and a score that's too large for an `Int` causes one.
+  your converter or rating passes through it.
 - **Cost.** test/large.stet parses very large lines, and fails if dismissals slow one tenfold, or if
   with hints ten times the line takes fifty times as long.

@@ -9,7 +9,8 @@ pub data Field<Value> {
   name: Text,
   // Such as "noon", "#<text>" or "<digits>:<digits> am|pm". README.md gives the syntax.
   patterns: List<Text>,
-  // What each match is worth, before anything is added to it. One that ends up below 0 is dropped.
+  // What each match is worth, before anything is added to it. One that ends up below 0, or too
+  // large for an Int, is dropped.
   score: u32,
   // Gives a phrase's value, or none to refuse it, as a time field would refuse "25:00".
   convert: fn(Phrase) -> Value?,
@@ -162,7 +163,7 @@ fn Matcher.match_after(
   if @field.rating is some(rating) { score += rating(phrase, value) }
   score += @hint_points(Site { words, tokens, start: first + cue.size, pattern: @patterns[index] })
   if score < 0 { return none }
-  Match { field: @field.name, value, span, score: Int(score) }
+  Match { field: @field.name, value, span, score: try Int.of(score) }
 }
 
 fn Matcher.hint_points(self, site: Site) -> i128 {
@@ -229,7 +230,8 @@ spec fn Matcher.covers(
 }
 
 // A match covers just its cue and the words that the pattern reads after it, none of them quoted.
-// It has the field's name, the value that its converter gives, and a score that isn't below 0.
+// It has the field's name, the value that its converter gives, and a score from 0 to the largest
+// Int.
 spec fn Matcher.declared_match(
   self,
   cue: [Text],

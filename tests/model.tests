@@ -38,7 +38,7 @@ type Cueing = no_cue | optional(Patterns) | needed(Patterns)
 type Points = u32 where it <= 3
 type Refusal = nothing | first_pattern | uncued | word(Token)
 type Weight = Int where -3 <= it <= 3
-type Rating = unrated | flat(Weight) | per_word(Weight) | if_cued(Weight)
+type Rating = unrated | flat(Weight) | per_word(Weight) | if_cued(Weight) | near_limit(Weight)
 data Clue { slots: Slots, side: Side, points: Weight }
 type Clues = List<Clue> where it.size <= 3
 
@@ -77,7 +77,7 @@ fn Typed.text(self) -> Text {
 }
 
 // A rule's claim on the words from `first` up to `end`.
-data Pick { rule: Size, first: Size, end: Size, score: Int, phrase: Phrase }
+data Pick { rule: Size, first: Size, end: Size, score: i128, phrase: Phrase }
 
 test "the parser gives the first of the best readings" (rules: Rules, line: Line) {
   expect_model(rules, line)
@@ -140,7 +140,7 @@ fn expect_model(rules: [Rule], line: [Typed]) {
     field: "{pick.rule}",
     value: pick.phrase,
     span: Span { start: spans[pick.first].start, end: spans[pick.end - 1].end },
-    score: pick.score,
+    score: Int(pick.score),
   })
 
   var title = List<Text>()
@@ -191,6 +191,7 @@ fn rate(phrase: Phrase, value: Phrase, rating: Rating) -> Int {
     :flat(points) => points
     :per_word(points) => points * value.words.size
     :if_cued(points) => if phrase.cue.is_empty() { 0 } else { points }
+    :near_limit(points) => Int.max_value() - 3 + points
   }
 }
 
@@ -205,9 +206,9 @@ fn best_reading(rules: [Rule], line: [Typed], picks: [Pick], first: Size) -> Lis
 
       // Of a rule's ways to take the same words, only the first of the best could be preferred.
       ways = phrases_for(rule, line[first..end])
+        .filter(way => 0 <= score_of(rule, way, line, end) <= Int.max_value())
       phrase = ways.sorted_by(way => -score_of(rule, way, line, end)).first() else continue
       pick = Pick { rule: index, first, end, score: score_of(rule, phrase, line, end), phrase }
-      if pick.score < 0 { continue }
       readings.push(best_reading(rules, line, picks + [pick], end))
     }
   }
@@ -222,10 +223,10 @@ fn best_reading(rules: [Rule], line: [Typed], picks: [Pick], first: Size) -> Lis
 }
 
 // The phrase's words are those just before `end`.
-fn score_of(rule: Rule, phrase: Phrase, line: [Typed], end: Size) -> Int {
+fn score_of(rule: Rule, phrase: Phrase, line: [Typed], end: Size) -> i128 {
   cue_score = if phrase.cue.is_empty() { 0 } else { Int(rule.cue_score) }
   clues = rule.clues.filter(clue => applies(clue, rule, line, end - phrase.words.size, end))
-  Int(rule.score) + cue_score + rate(phrase, phrase, rule.rating) + clues.sum(clue => clue.points)
+  i128(rule.score) + cue_score + rate(phrase, phrase, rule.rating) + clues.sum(clue => clue.points)
 }
 
 // Whether the clue applies to the value from `start` up to `end`.

@@ -65,6 +65,27 @@ test "a rating may be any Int" {
     == "[7 = {Int.max_value()}]"
 }
 
+fn own_value(_phrase: Phrase, value: Int) -> Int { value }
+
+test "a match whose score is too large for an Int is never taken" {
+  field = Field { ..number(1), rating: own_value }
+  expect scored([field], "7 9223372036854775807") == "9223372036854775807[7 = 8]"
+  expect scored([field], "7 9223372036854775806") == "7[9223372036854775806 = 9223372036854775807]"
+}
+
+test "a cue or a hint can make a score too large, and a hint can bring it back" {
+  most = Int.max_value()
+  hints: List<Hint> = [
+    Hint { pattern: "more", side: :before, points: 1 },
+    Hint { pattern: "less", side: :before, points: -1 },
+  ]
+
+  field = Field { ..number(0), rating: own_value, cues: ["at"], hints }
+  expect scored([field], "at {most}") == "at[{most} = {most}]"
+  expect scored([field], "more {most}") == "more {most}"
+  expect scored([field], "less at {most}") == "less[at {most} = {most}]"
+}
+
 test "sets are compared exactly, though their totals are too large for an Int" {
   (most, next) = (Int.max_value(), Int.max_value() - 1)
   single = Field { ..number(0), rating: less_ten }
