@@ -9,6 +9,7 @@ import ./hint
 import ./pattern { Token }
 import ./quotes
 import ./selection { Candidate }
+import ./separators { Separators }
 import ./span
 import ./words { Word }
 
@@ -25,9 +26,14 @@ pub type Span = span.Span
 pub data Entry<Value> { title: Text, matches: List<Match<Value>> }
 
 // `Value` is usually a variant with a case for each field.
-pub type Parser<Value: Owned> { matchers: List<Matcher<Value>> }
+pub type Parser<Value: Owned> { matchers: List<Matcher<Value>>, separators: List<Text> }
 
-pub fn Parser.new(take fields: List<Field<Value>>) -> Parser<Value> fails FieldError {
+// `separators` are words such as "-" that set a match off from the title, and leave it with the
+// match.
+pub fn Parser.new(
+  take fields: List<Field<Value>>,
+  take separators: List<Text> = [],
+) -> Parser<Value> fails FieldError {
   // The claims of `parse` are about the fields just as they were declared.
   claim if succeeds {
     identical(result.matchers.map(each => each.field), old fields)
@@ -42,11 +48,12 @@ pub fn Parser.new(take fields: List<Field<Value>>) -> Parser<Value> fails FieldE
     matchers.push(Matcher.new(declared))
   }
 
-  Parser { matchers }
+  Parser { matchers, separators }
 }
 
 // Picks the highest-scoring set of matches that don't overlap, with at most one for each
-// single-valued field. Any line is accepted.
+// single-valued field. Their spans then grow over the separators that they take. Any line is
+// accepted.
 //
 // To dismiss a match, parse again with its span in `dismissed`. No match overlaps one of those
 // spans, even by a space, though the same text may still match elsewhere in the line.
@@ -115,8 +122,13 @@ pub fn Parser.parse<Value: Copy + Owned>(self, line: Str, dismissed: [Span] = []
   claim terminates
 
   line_words = words.split(line)
-  matches = @best_of(@find_matches(line_words, tokens_of(line_words), dismissed))
-  Entry { title: title_without(line_words, matches.map(each => each.span)), matches }
+  off_limits = Dismissals.new(dismissed)
+  var matches = @best_of(@find_matches(line_words, tokens_of(line_words), off_limits))
+  spans = Separators { listed: @separators, words: line_words, off_limits }.widen(
+    matches.map(each => each.span)
+  )
+  for at, span in spans { matches[at].span = span }
+  Entry { title: title_without(line_words, spans), matches }
 }
 
 // Returns every match, in the order that settles ties: the earliest, then the longest, and then as
@@ -125,7 +137,7 @@ fn Parser.find_matches(
   self,
   line_words: [Word],
   tokens: [Token],
-  dismissed: [Span],
+  off_limits: Dismissals,
 ) -> List<Match<Value>> {
   proved require words.are_in_order(line_words)
   claim every each in result {
@@ -133,11 +145,11 @@ fn Parser.find_matches(
   }
 
   claim every each in result {
-    @declares(each, line_words, tokens) and not is_dismissed(each.span, dismissed)
+    @declares(each, line_words, tokens) and not off_limits.touches(each.span)
   }
 
   claim every each: Match<Value> {
-    if @declares(each, line_words, tokens) and not is_dismissed(each.span, dismissed) {
+    if @declares(each, line_words, tokens) and not off_limits.touches(each.span) {
       is_listed(each, result)
     }
   }
@@ -145,7 +157,6 @@ fn Parser.find_matches(
   claim are_sorted(result)
 
   var found = @all_matches(line_words, tokens)
-  off_limits = Dismissals.new(dismissed)
   found.retain(each => not off_limits.overlaps(each.span))
   found.sort_by(each => (each.span.start, -each.span.end))
   found

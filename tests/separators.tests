@@ -1,0 +1,93 @@
+// Which separators the matches take.
+
+import quickentry { Field, Hint, Parser, Phrase, Span }
+
+fn read_number(phrase: Phrase) -> Int? { phrase.captures[0].to_int() }
+
+fn number() -> Field<Int> {
+  Field { name: "number", patterns: ["<digits>"], score: 1, convert: read_number, can_repeat: true }
+}
+
+// Gives the title, and then the text of each match's span.
+fn outline(line: Str, separators: [Text] = ["-", "|"], dismissed: [Span] = []) -> Text {
+  entry = Parser<Int>.new([number()], separators).parse(line, dismissed)
+  entry.title + entry.matches.map(each => "[{line[each.span.start..each.span.end]}]").join("")
+}
+
+test outline {
+  ""              => ""
+  "- a - b -"     => "- a - b -"
+  "a - 1 | 2"     => "a[- 1][| 2]"
+  "a - 1 - b"     => "a - b[- 1]"
+  "a - - 1"       => "a -[- 1]"
+  "a 1 -"         => "a -[1]"
+  "a  -\t 1"      => "a[-\t 1]"
+  "1 - a"         => "a[1 -]"
+  "1 - - a"       => "- a[1 -]"
+  "- 1 -"         => "[- 1 -]"
+  "- - 1 - a"     => "- - a[- 1]"
+  "1 2 - a"       => "a[1][2 -]"
+  "1 | 2 | a"     => "a[1][| 2 |]"
+  "1 - - 2 - a"   => "a[1 -][- 2 -]"
+  "1 - - - 2 - a" => "- - a[1 -][- 2]"
+  "1 - a 2 - b"   => "a - b[1 -][2]"
+}
+
+test "there are no separators unless they're listed" {
+  expect Parser<Int>.new([number()]).parse("1 - a - 2").title == "- a -"
+}
+
+test "a separator is exactly a listed word" {
+  word = each("--", "-,", "(-)", "–", "X", "e\u{301}")
+  expect outline("1 {word} a {word} 2", ["-", "x", "é", "", "a -"]) == "{word} a {word}[1][2]"
+  expect outline("1 x a é 2", ["-", "x", "é"]) == "a[1 x][é 2]"
+}
+
+test "a quoted separator stays in the title" {
+  expect outline(`1 "-" a "-" 2`, ["-", `"-"`]) == `"-" a "-"[1][2]`
+  expect outline("1 « a » 2", ["«", "»", "« a »"]) == "« a »[1][2]"
+  expect outline("1 «", ["«"]) == "«[1]"
+  expect outline("Home » 2", ["»"]) == "Home[» 2]"
+}
+
+test "a separator stays if it's dismissed, or the space between it and the match is" {
+  at = each(2, 3)
+  expect outline("a - 1", dismissed: [Span { start: at, end: at + 1 }]) == "a -[1]"
+  expect outline("1 - a", dismissed: [Span { start: at - 1, end: at }]) == "- a[1]"
+}
+
+test "a dismissed space on a separator's far side doesn't keep it" {
+  expect outline("a - 1", dismissed: [Span { start: 1, end: 2 }]) == "a[- 1]"
+  expect outline("1 - 2", dismissed: [Span { start: 3, end: 4 }]) == "[1 -][2]"
+}
+
+test "dismissing a match gives its separators back to the title, and not to its neighbors" {
+  line = "1 | 2 | a 3"
+  clicked = Parser<Int>.new([number()], ["|"]).parse(line).matches[1].span
+  expect outline(line, dismissed: [clicked]) == "| 2 | a[1][3]"
+}
+
+test "a separator can be a cue, and the match takes the one before that" {
+  (separators, title, start): (List<Text>, Str, Size) = each((["-"], "a", 2), ([], "a -", 4))
+  field = Field { ..number(), cues: ["-"], can_repeat: false }
+  entry = Parser<Int>.new([field], separators).parse("a - - 5")
+  expect entry.title == title
+  expect entry.matches.map(each => (each.value, each.span, each.score))
+    == [(5, Span { start, end: 7 }, 2)]
+}
+
+test "a separator that a pattern read isn't taken again" {
+  entry =
+    Parser<Int>.new([Field { ..number(), patterns: ["<digits> -"] }], ["-"]).parse("1 - 2 - -")
+  expect entry.matches.map(each => (each.span.start, each.span.end)) == [(0, 3), (4, 9)]
+}
+
+test "a hint reads a separator, and doesn't look past one" {
+  hints: List<Hint> = [
+    Hint { pattern: "-", side: :before, points: 2 },
+    Hint { pattern: "a", side: :before, points: 10 },
+  ]
+
+  entry = Parser<Int>.new([Field { ..number(), hints }], ["-"]).parse("a - 5")
+  expect (entry.title, entry.matches.map(each => each.score)) == ("a", [3])
+}
