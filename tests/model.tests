@@ -83,6 +83,47 @@ test "the parser gives the first of the best readings" (rules: Rules, line: Line
   expect_model(rules, line)
 }
 
+// Any word may be listed, so separators are also read by patterns, cues and hints.
+test "the matches of that reading take separators as the model does" (rules: Rules, line: Line) {
+  expect_model(rules, line, each(["a"], ["BÉ", "12", "a,"], ["a", "A", "bé", `"a"`]))
+}
+
+// A generated line seldom has several matches among separators, so these are all tried.
+test "each short line of values, separators and other words is read as the model does" {
+  expect_each_line(
+    each(1..=7),
+    Token.all.map(token => Typed { token, is_upper: false, marking: 0 }),
+  )
+}
+
+test "so is each shorter one whose words may be quoted or dismissed" {
+  var words = List<Typed>()
+  for marking in u8(3)..=6 {
+    for token in [Token.a, Token.number] { words.push(Typed { token, is_upper: false, marking }) }
+  }
+
+  expect_each_line(each(1..=4), words)
+}
+
+// The value is "12", and the separator is "a".
+fn expect_each_line(size: Size, words: [Typed]) {
+  rule = Rule {
+    patterns: [[:number]],
+    cueing: :optional([[:b]]),
+    score: 1,
+    cue_score: 1,
+    can_repeat: true,
+    refusal: :nothing,
+    rating: :unrated,
+    clues: [],
+  }
+
+  for digits in 0..words.size.pow(size) {
+    line = List.filled_by(size, at => words[digits / words.size.pow(at) % words.size])
+    expect_model([rule], line, ["a", `"a"`])
+  }
+}
+
 // Alone and repeatable, a field has no rival to hide a match that it missed or made up.
 test "a lone field matches each stretch of a line as the model does" (rule: Rule, line: Line) {
   for end in 1..=line.size {
@@ -119,7 +160,7 @@ test "hints weigh a value as the model does, however the words around it are mar
   }
 }
 
-fn expect_model(rules: [Rule], line: [Typed]) {
+fn expect_model(rules: [Rule], line: [Typed], separators: [Text] = []) {
   var text = "", spans = List<Span>(), dismissed = List<Span>()
   for word in line {
     span = Span { start: text.size, end: text.size + word.text().size }
@@ -133,8 +174,8 @@ fn expect_model(rules: [Rule], line: [Typed]) {
   }
 
   fields = List.filled_by(rules.size, index => as_field(index, rules[index]))
-  entry = Parser<Phrase>.new(fields).parse(text, dismissed)
-  picks = best_reading(rules, line, [], 0)
+  entry = Parser<Phrase>.new(fields, separators).parse(text, dismissed)
+  picks = with_separators(best_reading(rules, line, [], 0), line, separators)
 
   expect entry.matches == picks.map(pick => Match {
     field: "{pick.rule}",
@@ -143,12 +184,37 @@ fn expect_model(rules: [Rule], line: [Typed]) {
     score: Int(pick.score),
   })
 
-  var title = List<Text>()
-  for at, word in line {
-    if not picks.any(pick => pick.first <= at < pick.end) { title.push(word.text()) }
+  expect entry.title == title_places(picks, line).map(at => line[at].text()).join(" ")
+}
+
+fn title_places(picks: [Pick], line: [Typed]) -> List<Int> {
+  List
+    .filled_by(line.size, at => at)
+    .filter(at => not picks.any(pick => pick.first <= at < pick.end))
+}
+
+fn with_separators(chosen: [Pick], line: [Typed], separators: [Text]) -> List<Pick> {
+  var picks = copy chosen
+  for at in title_places(chosen, line) {
+    owner = chosen.find_where(pick => pick.first == at + 1) else continue
+    if is_separator(line[at], separators) and not line[at].is_before_dismissed_space() {
+      picks[owner].first = at
+    }
   }
 
-  expect entry.title == title.join(" ")
+  loop {
+    at = title_places(picks, line).first() else return picks
+    owner = chosen.find_where(pick => pick.end == at) else return picks
+    if not is_separator(line[at], separators) or line[at - 1].is_before_dismissed_space() {
+      return picks
+    }
+
+    picks[owner].end = at + 1
+  }
+}
+
+fn is_separator(word: Typed, separators: [Text]) -> Bool {
+  separators.has(word.text()) and not word.is_quoted() and not word.is_dismissed()
 }
 
 fn as_field(index: Size, rule: Rule) -> Field<Phrase> {
