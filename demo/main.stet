@@ -16,7 +16,7 @@ const weekdays: List<Text> = [
 ]
 
 fn planner(today: Date) -> Parser<Detail> {
-  Parser<Detail>.new([
+  fields: List<Field<Detail>> = [
     Field {
       name: "day",
       patterns: ["today|tomorrow", weekdays.join("|"), "in <digits> day|days"],
@@ -51,7 +51,9 @@ fn planner(today: Date) -> Parser<Detail> {
       ],
     },
     Field { name: "tag", patterns: ["#<text>"], score: 1, convert: read_tag, can_repeat: true },
-  ])
+  ]
+
+  Parser<Detail>.new(fields, separators: ["-", "–", "—", "|"])
 }
 
 // A weekday means the next one after today.

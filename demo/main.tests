@@ -180,3 +180,43 @@ test "only punctuation between a hint and the number stops the hint" {
   expect scored("room (204)") == "room[204.00 = 2]"
   expect scored("lunch 12, tickets later") == "lunch tickets later[12.00 = 2]"
 }
+
+// Gives what `scored` does, and then the text of each match's span.
+fn spanned(line: Str) -> Text {
+  matches = planner(Date { year: 2027, month: 1, day: 7 }).parse(line).matches
+  scored(line) + matches.map(found => "<{line[found.span.start..found.span.end]}>").join("")
+}
+
+test "a match takes the separator before it, or before its cue" {
+  expect spanned("pay rent - tomorrow - $1,200")
+    == "pay rent[2027-01-08 = 4][1200.00 = 5]<- tomorrow><- $1,200>"
+  expect spanned("call Sam — at noon — about rent") == "call Sam — about rent[12:00 = 4]<— at noon>"
+}
+
+test "a match takes the separator after it that would begin the title" {
+  expect spanned("tomorrow – call the bank") == "call the bank[2027-01-08 = 4]<tomorrow –>"
+  expect spanned("friday | noon | lunch") == "lunch[2027-01-08 = 4][12:00 = 3]<friday><| noon |>"
+  expect spanned("- friday -") == "[2027-01-08 = 4]<- friday ->"
+}
+
+test "any other separator stays in the title" {
+  expect spanned("gym - - friday") == "gym -[2027-01-08 = 4]<- friday>"
+  expect spanned("friday - - gym") == "- gym[2027-01-08 = 4]<friday ->"
+  expect spanned("gym friday -") == "gym -[2027-01-08 = 4]<friday>"
+  expect spanned("- eggs - milk") == "- eggs - milk"
+}
+
+test "other punctuation is no separator" {
+  expect spanned("gym -- friday") == "gym --[2027-01-08 = 4]<friday>"
+  expect spanned("buy milk, friday") == "buy milk,[2027-01-08 = 4]<friday>"
+}
+
+test "a separator comes between a value and its hint or its cue, as any word does" {
+  expect spanned("room - 204") == "room[204.00 = 2]<- 204>"
+  expect spanned("call at - noon") == "call at[12:00 = 3]<- noon>"
+}
+
+test "a dismissed match takes its separators back to the title" {
+  expect on_a_thursday("friday | noon | lunch", "time")
+    == ["title   | noon | lunch", "day     2027-01-08 <- friday"]
+}
