@@ -12,7 +12,7 @@ fn rivals(count: Size) -> Parser<Text> {
 }
 
 // Single-valued fields that each have a prefix of their own, and a repeatable tag.
-fn labeled(count: Size) -> Parser<Text> {
+fn labeled(count: Size, separators: [Text] = []) -> Parser<Text> {
   var fields = List.filled_by(count, index => {
     Field { name: "{index}", patterns: ["f{index}:<text>"], score: 2, convert: first_capture }
   })
@@ -25,7 +25,7 @@ fn labeled(count: Size) -> Parser<Text> {
     can_repeat: true,
   })
 
-  Parser<Text>.new(fields)
+  Parser<Text>.new(fields, separators)
 }
 
 fn rate_size(_phrase: Phrase, value: Text) -> Int { value.size }
@@ -82,6 +82,20 @@ fn run_with_many_hints() {
   if Clock.monotonic() - between > (between - started) * 50 { panic("hints are too slow") }
 }
 
+// The tags take every dash, so the front of the title moves past each of them in turn. Looking for
+// it from the start each time would make ten times the line take a hundred times as long.
+fn run_with_many_separators() {
+  parser = labeled(0, ["-"])
+  phrase = "- #a - "
+
+  started = Clock.monotonic()
+  run("20,000 tags between dashes", parser, phrase.repeat(20_000), 20_000)
+  between = Clock.monotonic()
+  run("200,000 tags between dashes", parser, phrase.repeat(200_000), 200_000)
+  if Clock.monotonic() - between > (between - started) * 50 { panic("separators are too slow") }
+  if parser.parse(phrase.repeat(200_000)).title != "" { panic("a dash was left in the title") }
+}
+
 fn main() {
   run("an everyday line", labeled(4), "lunch with Sam {labels(3)} #work", 4)
   run("pasted text", labeled(5), "some words and a #tag {labels(5)}".repeat(20_000), 20_005)
@@ -96,4 +110,5 @@ fn main() {
   run("a hint that reads one long word", hinted(), "1 {"a".repeat(1_000_000)} 2", 2)
   run_with_many_dismissals()
   run_with_many_hints()
+  run_with_many_separators()
 }
