@@ -28,15 +28,16 @@ pub data Entry<Value> { title: Text, matches: List<Match<Value>> }
 // `Value` is usually a variant with a case for each field.
 pub type Parser<Value: Owned> { matchers: List<Matcher<Value>>, separators: List<Text> }
 
-// `separators` are words such as "-" that set a match off from the title, and leave it with the
-// match.
+// `separators` are words such as "-" that set details off. A match takes one that's beside it out
+// of the title, by the rules in README.md.
 pub fn Parser.new(
   take fields: List<Field<Value>>,
   take separators: List<Text> = [],
 ) -> Parser<Value> fails FieldError {
-  // The claims of `parse` are about the fields just as they were declared.
+  // The claims of `parse` are about the fields and the separators just as they were declared.
   claim if succeeds {
     identical(result.matchers.map(each => each.field), old fields)
+      and result.separators == old separators
   }
 
   var matchers = List<Matcher<Value>>()
@@ -62,10 +63,27 @@ pub fn Parser.parse<Value: Copy + Owned>(self, line: Str, dismissed: [Span] = []
   spec typed = words.split(line)
   spec tokens = tokens_of(typed)
 
-  // Each match is made of whole words, and has the value and the score that its field declares.
-  claim every each in result.matches {
-    words.is_claimable(each.span, typed) and @declares(each, typed, tokens)
+  // The matches as they're chosen, before they take any separators.
+  spec barred = Dismissals.new(dismissed)
+  spec chosen = @best_of(@find_matches(typed, tokens, barred))
+
+  // Each match has the value and the score that its field declares. Only its span changes.
+  claim result.matches.size == chosen.size and every at, each in result.matches {
+    @declares(chosen[at], typed, tokens)
+      and identical(each, Match { ..chosen[at], span: each.span })
   }
+
+  // It grows over just the separators that it's due.
+  claim Separators { listed: @separators, words: typed, off_limits: barred }.is_widening(
+    chosen.map(each => each.span),
+    result.matches.map(each => each.span),
+  )
+
+  // With no separators, nothing changes.
+  claim if @separators.is_empty() { identical(result.matches, chosen) }
+
+  // Each match is made of whole words.
+  claim every each in result.matches { words.is_claimable(each.span, typed) }
 
   // No match scores below 0.
   claim every each in result.matches { each.score >= 0 }
@@ -124,11 +142,25 @@ pub fn Parser.parse<Value: Copy + Owned>(self, line: Str, dismissed: [Span] = []
   line_words = words.split(line)
   off_limits = Dismissals.new(dismissed)
   var matches = @best_of(@find_matches(line_words, tokens_of(line_words), off_limits))
-  spans = Separators { listed: @separators, words: line_words, off_limits }.widen(
-    matches.map(each => each.span)
-  )
+  in_line = Separators { listed: @separators, words: line_words, off_limits }
+  spans = in_line.widen(matches.map(each => each.span))
   for at, span in spans { matches[at].span = span }
   Entry { title: title_without(line_words, spans), matches }
+}
+
+// Listing separators never changes which values come back, or their scores.
+pub proof fn separators_change_no_value<Value: Copy + Owned>(
+  a: Parser<Value>,
+  b: Parser<Value>,
+  line: Str,
+  dismissed: [Span],
+) {
+  require identical(a.matchers, b.matchers)
+  claim if a.parse(line, dismissed) returns first and b.parse(line, dismissed) returns second {
+    first.matches.size == second.matches.size and every at, each in first.matches {
+      identical(second.matches[at], Match { ..each, span: second.matches[at].span })
+    }
+  }
 }
 
 // Returns every match, in the order that settles ties: the earliest, then the longest, and then as
