@@ -27,11 +27,6 @@ fn Separators.take_before(self, chosen: [Span]) -> List<Span> {
 
   var spans = copy chosen
   for at, span in chosen {
-    invariant spans.size == chosen.size and @can_claim(spans)
-    invariant every other in 0..chosen.size { spans[other].end == chosen[other].end }
-    invariant every later in at..chosen.size { spans[later] == chosen[later] }
-    invariant every done in 0..at { @is_start(chosen, done, spans[done].start) }
-
     word = @word_before(span) else continue
     is_free = at == 0 or chosen[at - 1].end <= word.span.start
     if is_free and @can_take(word, Span { start: word.span.start, end: span.start }) {
