@@ -186,6 +186,25 @@ test "all the points add up exactly, in any order" {
   expect scored([Field { ..number(1), rating: less_ten, hints }], "a 5") == "a 5"
 }
 
+test "no score makes parsing fail" (base: u32, cue_score: u32, rated: Int, points: List<Int>) {
+  hints = points.map(worth => Hint { pattern: "a", side: :before, points: worth })
+  rating_points = each(rated, Int.max_value(), Int.min_value())
+  field = Field {
+    ..number(base),
+    cues: ["at"],
+    cue_score,
+    needs_cue: true,
+    can_repeat: true,
+    rating: always(_, _, rating_points),
+    hints,
+  }
+
+  score = i128(base) + cue_score + rating_points + points.sum(worth => i128(worth))
+  line = "a at 1 a at 2 a at 3"
+  taken = "a a a[at 1 = {score}][at 2 = {score}][at 3 = {score}]"
+  expect scored([field], line) == if 0 <= score <= Int.max_value() { taken } else { line }
+}
+
 test "a mistake in a hint's pattern is refused" {
   expect Parser<Int>.new([hinted("<nope>", each(Side.all))]) fails :bad_pattern(
     "number",
