@@ -143,6 +143,43 @@ in the title, that comes after the value, or that counts against the match.
   another match takes or another hint reads.
 - The sum is exact, so only the whole of it has to fit in an `Int`.
 
+## Separators
+People set details off with dashes. List those words as separators, and the matches take them out of
+the title. By default there are none.
+
+```stet
+import local/quickentry { Field, Parser, Phrase }
+
+fn read_amount(phrase: Phrase) -> Int? { phrase.captures[0].to_int() }
+
+fn main() {
+  amount = Field { name: "amount", patterns: ["$<digits>"], score: 2, convert: read_amount }
+  parser = Parser<Int>.new([amount], separators: ["-", "–", "—", "|"])
+
+  for line in ["pay rent - $1200", "$4 | coffee", "taxi - $18 - airport"] {
+    entry = parser.parse(line)
+    span = entry.matches[0].span
+    Console.print("{entry.title} [{line[span.start..span.end]}]")
+  }
+}
+```
+```text
+pay rent [- $1200]
+coffee [$4 |]
+taxi - airport [- $18]
+```
+
+A word is a separator only if it's exactly one of those listed, so neither `--` nor `-,` is `-`. Once
+the matches are chosen, they take separators that would otherwise be left in the title:
+- Each match takes the one just before it, or before its cue.
+- For as long as the title would then begin with one that's just after a match, that match takes it too.
+- A match takes at most one on each side. It takes none that's quoted or dismissed, or across a
+  dismissed space.
+
+A match's span grows to cover what it takes, so dismissing the match puts its separators back in the
+title. Its phrase, value and score don't change. To patterns, cues and hints, a separator is a word
+like any other, so the cue `at` doesn't reach `noon` in `at - noon`.
+
 ## Quotes and dismissals
 No field gets a word that overlaps a span in `dismissed`, or that's in one of these pairs of marks:
 
@@ -173,9 +210,9 @@ that the edit replaced and `new_size` is the size of what went in.
 
 ## Cost
 There's no limit on the work, and the answer is always exact. Time and memory grow roughly in step
-with the line plus the number of dismissals, with or without hints, but can double with each
-single-valued field that has several matches in the line. An everyday line takes about 25 µs. It's
-worst when those fields all want the same words:
+with the line plus the number of dismissals, with or without hints and separators, but can double
+with each single-valued field that has several matches in the line. An everyday line takes about
+25 µs. It's worst when those fields all want the same words:
 
 | Single-valued fields that each match any number | Line | Time | Memory |
 |-|-|-|-|
@@ -188,7 +225,7 @@ worst when those fields all want the same words:
 So if you parse strangers' input, keep to a few fields and limit its length.
 
 ## What's proved
-For any fields, line and dismissals, when `parse` returns:
+For any fields, separators, line and dismissals, when `parse` returns:
 - Every character but whitespace is in a word. Words part only at whitespace, and always at
   whitespace that wasn't found to be quoted.
 - No word serves two fields, and each match is made of whole words.
@@ -197,8 +234,11 @@ For any fields, line and dismissals, when `parse` returns:
 - The title is exactly the words that no match took, in their order, joined by spaces. So a hint
   takes nothing from it.
 - Each match is one that its field declares. It covers the words that one of the field's patterns
-  reads, after one of its cues, or after none if it doesn't need one. It has the value that the
-  converter gave.
+  reads, after one of its cues, or after none if it doesn't need one, and any separators that it
+  takes. It has the value that the converter gave.
+- Each match takes exactly the separators that the rules above give it, and none if none are listed.
+- Listing separators changes nothing about the matches but their spans. The same fields are filled,
+  with the same values and scores.
 - Each match's score is exactly the sum of its field's score, any cue's, its rating and its hints,
   whatever is dismissed or chosen. It's never below 0.
 - A hint counts, once, exactly if its pattern reads the words next to the value, or for a hint before,
@@ -235,11 +275,11 @@ this folder uses.
   no other text between single marks is quoted. All quoting is compared with a model, on every short
   line of a few alphabets and on generated long ones, and with what a generated line's writer meant.
 - **Ties.** The whole parser is compared with a model that tries every reading of a line, with
-  placeholders, several cues, converters that refuse, ratings, hints, punctuation, quotes and
-  dismissals.
+  placeholders, several cues, converters that refuse, ratings, hints, separators, punctuation, quotes
+  and dismissals.
 - **Which declarations `Parser.new` accepts.**
-- **The demo's times and amounts,** and how it weighs them.
-- **That `parse` doesn't panic.** Some of its indexes and sums are checked as it runs. A panic in
-  your converter or rating passes through it.
+- **The demo's times and amounts,** how it weighs them, and its list of separators.
+- **That `parse` doesn't panic,** however large a score is. Some of its indexes and sums are checked as
+  it runs. A panic in your converter or rating passes through it.
 - **Cost.** test/large.stet parses very large lines, and fails if dismissals slow one tenfold, or if
-  with hints ten times the line takes fifty times as long.
+  with hints or separators ten times the line takes fifty times as long.
