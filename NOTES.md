@@ -63,13 +63,8 @@
   `total:` lets the hint `grand` see `grand total: 5`, but doesn't help the hint `total`.
 - Any of a value's spellings may supply that punctuation, not just the one that the converter got. So
   with `<digits> ft|ft.`, the hint `long` applies to `5 ft. long`.
-- Once the matches are chosen, each takes the separator just before it, or before its cue, unless
-  another match has that word. Then, for as long as the title begins with a separator that's just after
-  a match, that match takes it. None takes more than one on each side.
-- A word is a separator only if it's byte for byte one of those listed, so case counts, and so does how
-  an accent was typed. Any list is accepted. An entry that's empty or has a space in it does nothing.
-- A separator stays in the title if it's quoted or dismissed, or if a space between it and the match is
-  dismissed.
+- A separator is compared byte for byte, so case counts, and so does how an accent was typed. Any list
+  is accepted. An entry that's empty or has a space in it does nothing.
 - A repeatable field keeps duplicates, so `#a #a` gives two matches.
 - The demo's amounts may have commas that group thousands: before any point, one to three digits that
   don't start with 0, and then groups of exactly three. A number with any other comma is no amount.
