@@ -225,46 +225,58 @@ with each single-valued field that has several matches in the line. An everyday 
 So if you parse strangers' input, keep to a few fields and limit its length.
 
 ## What's proved
-For any fields, separators, line and dismissals, when `parse` returns:
-- Every character but whitespace is in a word. Words part only at whitespace, and always at
-  whitespace that wasn't found to be quoted.
+These rules hold whenever `parse` returns, for any fields, separators, line and dismissals. The proofs
+are checked for the value types, converters and ratings that this folder uses.
+
+Here "quoted" means what the parser reads as quoted, by NOTES.md's rules for marks. That isn't always
+what the writer meant. Besides the limits above, an inner quotation with no space before it can end the
+outer one, so a field can take `Noon` from `""The Noon Show" review"`.
+
+**Words and the title**
+- Every character but whitespace is in a word. Words are split only at whitespace, and always at
+  whitespace that isn't quoted.
 - No word serves two fields, and each match is made of whole words.
-- A single-valued field is filled at most once.
-- No match takes a dismissed word or space, or a word that was found to be quoted.
+- No match takes a quoted word, or a dismissed word or space.
 - The title is exactly the words that no match took, in their order, joined by spaces. So a hint
   takes nothing from it.
-- Each match is one that its field declares. It covers the words that one of the field's patterns
-  reads, after one of its cues, or after none if it doesn't need one, and any separators that it
-  takes. It has the value that the converter gave.
-- Each match takes exactly the separators that the rules above give it, and none if none are listed.
-- Listing separators changes nothing about the matches but their spans. The same fields are filled,
-  with the same values and scores.
+
+**Matches and scores**
+- A single-valued field is filled at most once.
+- Each match fits one of its field's patterns, and has the value that the converter gave. It has one of
+  the field's cues if it needs one. It takes only the pattern's words, any cue, and its separators.
 - Each match's score is exactly the sum of its field's score, any cue's, its rating and its hints,
   whatever is dismissed or chosen. It's never below 0.
-- A hint counts, once, exactly if its pattern reads the words next to the value, or for a hint before,
-  those next to one cue that's just before the value. None of those words was found to be quoted.
-- No compatible set scores higher, of all the matches that the fields declare with a score from 0 to
-  the largest `Int`, on words that aren't dismissed or found to be quoted. So no field, pattern, cue or
-  place in the line is overlooked.
-- No match takes text in a double quotation, however it's nested. Those are all the pairs but `'…'`
-  and `‘…’`, opened and closed by NOTES.md's rules.
-- Nor does one take text that's plainly in quotes. That means text:
-  - after an odd number of `"`, if none of them follows a digit or one of `¼ ½ ¾ ⅛ ⅜ ⅝ ⅞`
-  - from one of `" “ ” « » ‹ › ‚` that starts a word to its next closing mark or the end of the line,
-    whatever came before it, unless whitespace or ignored punctuation follows the mark
-  - from a `「` or `『` to its next closing mark or the end of the line. Likewise from a `«` or `‹` that
-    doesn't close a quotation, and from a `“` if there's no `„` earlier in the line
-  - from a `„` to the next `“`, the next `”` that closes a quotation, or the end of the line
-  - from a `'` or `‘` that starts a word to the next `'` or `’` that no letter or digit follows
-- Nothing is found to be quoted before the line's first opening mark. That's one of `" “ „ « ‹ 「 『 ' ‘`,
-  or one of `” » › ‚` at the front of a word.
-- A double quotation stops at its closing mark. Other text is only found to be quoted if it lies
-  between a `'` or `‘` and some later `'` or `’` that no letter or digit follows.
+- A hint counts once if its pattern reads the words next to the value, and otherwise not at all. A hint
+  before may look past one cue. No hint reads or looks past a quoted word.
+- No other compatible set of matches scores higher, so no field, pattern, cue or place in the line is
+  overlooked. The only matches left out are those with quoted words, dismissed words or spaces, or a
+  score that's below 0 or too large for an `Int`.
 
-It's also proved that `parse` comes to an end if your converters and ratings do. `after_edit` never
-panics, keeps exactly the same surviving bytes dismissed, and adds new ones only if the span goes on
-at both sides of the edit. The proofs are checked for the value types, converters and ratings that
-this folder uses.
+**Separators**
+- Each match takes exactly the separators that the rules above give it, and none if none are listed.
+- Given the same dismissed spans, listing separators changes only the matches' spans, and not their
+  fields, values or scores. But dismissing a match by its span dismisses its separators too. That can
+  change what you get next, if one of your cues or patterns would have read them.
+
+**Quotes**
+- No match takes text in a double quotation, which is any pair but `'…'` and `‘…’`.
+- Nothing else is quoted, unless it lies between a `'` or `‘` and some later `'` or `’` that no letter or
+  digit follows. So nothing is quoted before the line's first opening mark.
+- Whatever else is in the line, no match takes text:
+  - after an odd number of `"`, if none of them follows a digit or one of `¼ ½ ¾ ⅛ ⅜ ⅝ ⅞`
+  - from a `'` or `‘` that starts a word to the next `'` or `’` that no letter or digit follows
+- Nor does one take text from any of these marks to its next closing mark, or to the end of the line if
+  it has none:
+  - one of `" “ ” « » ‹ › ‚` that starts a word, unless whitespace or ignored punctuation follows it
+  - a `「` or `『`
+  - a `«` or `‹` that doesn't close a quotation
+  - a `“`, if there's no `„` before the text
+  - a `„`, which runs at least to the next `“`, or the next `”` that closes a quotation
+
+**Also proved**
+- `parse` comes to an end if your converters and ratings do.
+- `after_edit` never panics. Text that the edit leaves is dismissed exactly if it was before. New text
+  is dismissed exactly if the span goes on at both sides of the edit.
 
 ## What's only tested
 - **What one pattern reads at one place.** The proofs take that as given, so its syntax,
@@ -274,6 +286,7 @@ this folder uses.
 - **Which single marks pair up,** as in the part of a quotation that follows a nested one, and that
   no other text between single marks is quoted. All quoting is compared with a model, on every short
   line of a few alphabets and on generated long ones, and with what a generated line's writer meant.
+- **That a quotation keeps its own spacing** in the title.
 - **Ties.** The whole parser is compared with a model that tries every reading of a line, with
   placeholders, several cues, converters that refuse, ratings, hints, separators, punctuation, quotes
   and dismissals.
