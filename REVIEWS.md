@@ -58,3 +58,57 @@ README.md or NOTES.md gives the rule behind each of these, but they could hurt a
 
 One harmless mismatch: NOTES.md says that nothing is ignored in a word that's all punctuation, but
 `<text>` captures `!)(` from `(!)(!)`.
+
+## 2027-01-07, a second review, at fa76b38
+I looked where the first review didn't, and don't repeat its findings, which are still open.
+- **Patterns.** 100,000 random patterns and cues, each with a line built to fit it, all agreed with a
+  backtracking model of my own. They had escapes, alternatives, mistakes, several scripts, odd cases and
+  combining marks. The model has the parser's rule for punctuation, so it couldn't show bug 1.
+- **Quotations.** I built 10,080 lines from a known answer, with each pair of marks, 24 contents and 15
+  surroundings, once and twice over. The kinds of wrong answer that I saw all follow NOTES.md's rules.
+- **As a dependency.** Value types of my own, converters with context, a copied parser, one shared by 500
+  tasks, and `FieldError` all worked. `stet release` passed, for the package and for that caller.
+- **Cost.** A short line took under 0.1 s with 10,000 patterns, cues, hints, fields or separators. Time
+  kept in step with long runs of combining marks, apostrophes, brackets and ties.
+- I also tried edits to dismissed text, and some 130 more lines in the demo. Nothing panicked.
+
+### Bugs, worst first
+**1. A pattern with brackets of its own misses a value that ends in punctuation.**
+- Input: one field with the pattern `[<text>]`, and the line `call [Yahoo!]`
+- Right answer: the title `call`, and the capture `Yahoo!`. README.md says that `<text>` matches "anything
+  within the word". NOTES.md keeps from it only the punctuation that's ignored before or after a match,
+  and this `!` is inside the match, before the pattern's own `]`.
+- What it did: no match, and the whole line as the title.
+- It also misses `[Inc.]`, `[main()]` and `[(a)b]`, and `(<text>)` misses `(U.S.)`. Yet it matches
+  `[Yahoo!Mail]` and `(U.S)`, and `{<text>}` captures `Yahoo!` from `{Yahoo!}`.
+- The model in pattern.tests has the same rule as the parser. If the owner wants it, README.md should say so.
+
+**2. The demo makes an amount out of `12 noon`.**
+- Input: `lunch at 12 noon`
+- Right answer: the time 12:00 and no amount, since the line names none. The ticket on ratings says that
+  a wrong amount is worse than none.
+- What it did: the title `lunch at`, the amount 12.00 from `12`, and the time from `noon`.
+- Like the first review's bug 3, this follows from what the demo declares, so it's no bug in the package.
+
+### For the owner to decide
+Each of these follows from README.md, NOTES.md or the demo's fields, but could hurt a user. I saw each one.
+- **A quotation that begins with an ellipsis and a space isn't quoted,** in `»…«`, `”…”`, `›…‹` or `‚…‘`.
+  `lesen »… und noon kam« friday` loses `noon` to the time, and its day isn't read. README.md's limits
+  don't warn of this, since only NOTES.md says that such a mark isn't at "the front of a word". Those four
+  pairs also fail after a `*`, `_`, `—` or emoji, as in `*»a noon b«*`.
+- **Apostrophes in two closed quotations pair up.**
+  `watch "That '70s Show" friday at noon and "Singin' in the Rain"` fills nothing. Nor does
+  `buy 6'' pipe tomorrow and 8'' pipe`, whose inch marks are typed as two apostrophes.
+- **Autocorrect can undo a dismissal.** If an edit replaces all of a dismissed `noon` with `Noon`, or even
+  with `noon`, `after_edit` drops the span, and the field takes the word again.
+- **What's left of a dismissal can cut a value short.** Dismiss `7:30 pm`, and type `8:15` over `7:30`.
+  ` pm` stays dismissed, so the converter gets just `8:15`.
+- **A keyboard's variants don't match.** The pattern `<digits> o'clock` misses `5 o’clock`, and `⭐` misses
+  the same emoji with U+FE0F after it. README.md doesn't tell an author to list both.
+- **Other scripts' punctuation joins a value.** The demo's tags from `#仕事。`, `#work，` and `#عمل،` keep
+  that last mark.
+- **The demo gives more wrong values with no warning.** `rent $1.200` costs 1.20, though `$1.255` is no
+  amount. `flight at 12 midnight` is at 12:00, and `call at 7 pm🎉` at 7:00.
+  `party 7 pm at 10 Downing St` is at 10:00, and costs 7.00.
+- **A line that's pasted twice can be slow, even if no fields compete for a word.** With 22 single-valued
+  fields that each have their own prefix, those 44 words took 11 s and 2.5 GB. 16 fields took 0.07 s.
