@@ -52,6 +52,32 @@ test "quotations nest, and keep their apostrophes and their spacing" {
   )
 }
 
+fn expect_on_friday(title: Str) {
+  expect on_a_thursday("{title} friday") == ["title   {title}", "day     2027-01-08 <- friday"]
+}
+
+test "a quotation may open just after a colon, a dash or another opening mark" {
+  expect_on_friday(
+    each(
+      `read ""The Noon Show" review"`,
+      `reply "Re:"the noon show" tickets"`,
+      `"Sam said—"high noon show" is good"`,
+      "read „“The Noon Show” review“",
+      "reply 'Re:'Jaws' at noon again'",
+      "see:”the noon show”",
+      "»›Faust‹ lesen«",
+    )
+  )
+}
+
+test "a mark there still closes one if no letter or digit follows, as it does elsewhere" {
+  expect_on_friday(each(`say ""`, `type "Re:"`, `"a "Re:""`, `"wait—"`, `"Jaws"s`, "“你好。”然后"))
+}
+
+test "a mark between a colon and a letter leaves its quotation open" {
+  expect on_a_thursday(`"Re:"x friday`) == [`title   "Re:"x friday`]
+}
+
 test "a quotation that's never closed runs to the end of the line" {
   line = each("see »the noon show at 5", `see “the noon show" at 5`)
   expect on_a_thursday(line) == ["title   {line}"]
