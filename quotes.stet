@@ -308,7 +308,7 @@ spec fn may_have_inches(chars: [Char]) -> Bool {
 spec fn follows_opening(chars: [Char], at: Size, opening: Char, closing: Char) -> Bool {
   at <= chars.size and any first in 0..at {
     chars[first] == opening
-      and is_before_word(chars, first)
+      and (is_before_word(chars, first) or is_introduced(chars, first))
       and every index in first + 1..at { chars[index] != closing }
   }
 }
@@ -318,6 +318,16 @@ spec fn is_before_word(chars: [Char], at: Size) -> Bool {
     and (at == 0 or chars[at - 1].is_space())
     and not chars[at + 1].is_space()
     and chars[at + 1] is not '.' | ',' | ';' | ':' | '!' | '?' | '…' | ')' | ']'
+}
+
+// Whether a letter or digit follows a mark that's after a colon, a dash or a word's first mark.
+spec fn is_introduced(chars: [Char], at: Size) -> Bool {
+  at > 0
+    and precedes_wordy(chars, at)
+    and (chars[at - 1] is ':' | '–' | '—'
+      or (is_before_word(chars, at - 1)
+        and chars[at - 1] is '"' | '“' | '”' | '„' | '«' | '»' | '‹' | '›' | '「' | '『' | '‚'
+          | '\'' | '‘'))
 }
 
 // Whether there's an opening mark that closed nothing itself, and no closing mark since.

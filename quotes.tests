@@ -139,6 +139,9 @@ table Start | before: Str | word: Str {
   tag       | ""          | "#1"
   bracket   | "("         | "a"
   dots      | ""          | "...a"
+  colon     | "Re:"       | "a"
+  en_dash   | "a–"        | "1"
+  em_dash   | "a—"        | "é"
 }
 
 table End | word: Str | after: Str {
@@ -147,7 +150,7 @@ table End | word: Str | after: Str {
   shout   | "a!"      | ")."
 }
 
-type Step = word | open(Pair, Start) | close(End) | stray(Stray)
+type Step = word | open(Pair, Start) | open_two(Pair, Pair) | close(End) | stray(Stray)
 
 // A line that's written a word at a time, with a # in `meant` for each character that's quoted.
 data Draft { line: Text = "", meant: Text = "", open: List<Pair> = [], is_left_open: Bool = false }
@@ -157,16 +160,26 @@ fn Draft.write(edit self, text: Str) {
   @meant.add((if @open.is_empty() { "." } else { "#" }).repeat(text.char_count()))
 }
 
+// README.md gives this limit: inside a ‚, a ‘ that no letter or digit follows is its end.
+fn Draft.needs_letter(self, pair: Pair) -> Bool {
+  around = @open.last_where(each => each is not :single | :curly_single)
+  pair is :curly_single and around is some(:low_single)
+}
+
 fn Draft.play(edit self, step: Step) {
   match step {
     :word => @write(" Sam's")
     :open(pair, start) => {
-      // README.md gives this limit: inside a ‚, a ‘ that no letter or digit follows is its end.
-      around = @open.last_where(each => each is not :single | :curly_single)
-      word = if pair is :curly_single and around is some(:low_single) { "a" } else { start.word }
+      word = if @needs_letter(pair) { "a" } else { start.word }
       @write(" {start.before}")
       @open.push(pair)
       @write(pair.opening + word)
+    }
+    :open_two(outer, inner) => {
+      if @needs_letter(outer) { return }
+      @write(" ")
+      @open += [outer, inner]
+      @write("{outer.opening}{inner.opening}a")
     }
     :close(end) => {
       pair = @open.last() else return
@@ -186,6 +199,18 @@ fn Draft.play(edit self, step: Step) {
 test "what a writer quotes is quoted, however it's nested and whatever came before" (
   steps: List<Step>,
 ) {
+  expect_as_meant(steps)
+}
+
+test "that holds for each pair inside each other, however the inner one begins" {
+  (outer, inner) = (each(Pair.all), each(Pair.all))
+  expect_as_meant([:open_two(outer, inner), :close(:plain), :word, :close(:plain), :word])
+  for start in Start.all {
+    expect_as_meant([:open(outer, start), :open(inner, start), :close(:plain), :word])
+  }
+}
+
+fn expect_as_meant(steps: [Step]) {
   var draft = Draft {}
   for step in steps { draft.play(step) }
   while not draft.open.is_empty() { draft.play(:close(:plain)) }
