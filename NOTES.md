@@ -35,8 +35,9 @@
 - Every pair of marks but `'…'` and `‘…’` counts as double. A closing mark closes only the innermost
   double quotation, and one that isn't closed runs to the end of the line.
 - The front of a word is the start of the line, or after a space or a `( [ ¿ ¡`, if more than ignored
-  punctuation follows. So a mark that touches the one before it isn't at the front, as the `›` in
-  `»›Faust‹ lesen«` isn't. The first `»` in `« il dit « oui »»` is.
+  punctuation follows. So the first `»` in `« il dit « oui »»` is at the front.
+- A mark is also at the front if a letter or digit comes just after it, and just before it is a `:`,
+  `–`, `—`, or any of README.md's marks that's at the front itself.
 - `“ „ « ‹ 「 『` open a quotation wherever they stand, unless they close one. `” » › ‚` open one only at
   the front of a word.
 - None of `" “ ” « » ‹ ›` closes a quotation from the front of a word. It opens another inside it.

@@ -190,17 +190,24 @@ matches without its cue.
 
 Quotations may nest. One that's never closed runs to the end of the line, unless it began with `'` or
 `‘`. Mixed marks, as in `“…"`, don't pair. A mark that could mean two things is read by simple rules,
-which NOTES.md gives. So there are limits:
+which NOTES.md gives. They ask whether it's at the front of a word. That's after a space or an opening
+bracket or, if a letter or digit comes next, after a `:`, `–`, `—` or another mark that's at the front,
+as in `"Re:"the noon show" tickets"` and `»›Faust‹ lesen«`. So there are limits:
 - An apostrophe or an inch mark can end a quotation early, so a field can take `noon` from
   `'the kids' noon party'` or `"a 27" noon show"`. So can the first `‘` in `‚see ‘#1’ noon show‘`,
   since no letter or digit follows it.
 - The first mark in `2"#1 noon x"` is inches, and opens nothing. The one in `2"x4` opens a quotation.
 - `’…’` quotes nothing, nor does a `'…'` or `‘…’` that a letter touches outside, as in `‘…’를`.
 - `”`, `»`, `›` and `‚` open a quotation only at the front of a word. So `Home » Settings` and `27”` open
-  nothing, but nor does the first mark in `see:”the noon show”` or `» the noon show «`, or the second
-  in `»›Faust‹ lesen«`. The `«` or `‹` that was meant to close such a mark opens a quotation.
-- None of `" “ ” « » ‹ ›` closes a quotation from the front of a word. So nothing is read after
-  `« a »-b` or `« il dit « oui »»`, nor after `„a ‚b’ c”`, whose `‚` is never closed.
+  nothing, but nor does the first mark in `see-”the noon show”` or `» the noon show «`, or the second
+  in `»›#1‹ lesen«`. The `«` or `‹` that was meant to close such a mark opens a quotation.
+- An inner quotation that isn't at the front of a word can end the outer one, so a field can take `noon`
+  from `"Re:"#1 noon x" y"`, `"Re-"the noon show" y"` or `"""a x" noon y" z"`.
+- None of `" “ ” « » ‹ ›` closes a quotation from the front of a word. So `"Re:"x` and `""x` are left
+  open, and nothing is read after them. Nor is it after `« a »-b` or `« il dit « oui »»`, or after
+  `„a ‚b’ c”`, whose `‚` is never closed.
+- An apostrophe at the front of a word is read as an inner quotation, which leaves the outer one without
+  its closing mark. So a field can take `noon` from `'rock 'n' roll noon show—'tis fun'`.
 - Two apostrophes can pair up, even across the end of a quotation. So all of
   `«'til noon» at 5 with James'` stays in the title.
 
@@ -229,8 +236,7 @@ These rules hold whenever `parse` returns, for any fields, separators, line and 
 are checked for the value types, converters and ratings that this folder uses.
 
 Here "quoted" means what the parser reads as quoted, by NOTES.md's rules for marks. That isn't always
-what the writer meant. Besides the limits above, an inner quotation with no space before it can end the
-outer one, so a field can take `Noon` from `""The Noon Show" review"`.
+what the writer meant, as the limits above show.
 
 **Words and the title**
 - Every character but whitespace is in a word. Words are split only at whitespace, and always at
@@ -268,6 +274,8 @@ outer one, so a field can take `Noon` from `""The Noon Show" review"`.
 - Nor does one take text from any of these marks to its next closing mark, or to the end of the line if
   it has none:
   - one of `" “ ” « » ‹ › ‚` that starts a word, unless whitespace or ignored punctuation follows it
+  - one of those that a letter or digit follows, just after a `:`, `–`, `—` or an opening mark that
+    starts a word
   - a `「` or `『`
   - a `«` or `‹` that doesn't close a quotation
   - a `“`, if there's no `„` before the text

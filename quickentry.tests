@@ -198,10 +198,26 @@ test "a mark that could be an apostrophe or inches is read by simple rules" {
 }
 
 test "marks are read by where they stand, whatever the writer meant" {
-  taken = each("‚see ‘#1’ noon show‘", "see:”the noon show”", "» the noon show «")
+  taken = each(
+    "‚see ‘#1’ noon show‘",
+    "see-”the noon show”",
+    "» the noon show «",
+    `"Re:"#1 noon x" y"`,
+    `"Re-"the noon show" y"`,
+    `"""a x" noon y" z"`,
+    "'rock 'n' roll noon show—'tis fun'",
+  )
   expect outline(taken) == "{taken.replace(" noon", "")} [hour: noon]"
 
-  kept = each("»›Faust‹ lesen«", "« a »-b", "« il dit « oui »»", "„a ‚b’ c”", "«'til noon»")
+  kept = each(
+    "»›#1‹ lesen«",
+    `"Re:"x`,
+    `""x`,
+    "« a »-b",
+    "« il dit « oui »»",
+    "„a ‚b’ c”",
+    "«'til noon»",
+  )
   expect outline("{kept} at 5 with James'") == "{kept} at 5 with James'"
 }
 

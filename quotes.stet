@@ -111,14 +111,29 @@ fn can_close(chars: [Char], at: Size) -> Bool {
   }
 }
 
-// Whether a mark is at the front of a word that has more than punctuation, unlike the last one in
-// `" Le Monde ",`.
+// Whether a mark is at the front of a word. That includes the second one in `""Jaws" review"` and
+// in `"Re:"Jaws" review"`, but not in `""` or `"Re:"`.
 fn leads_word(chars: [Char], at: Size) -> Bool {
   claim result == is_at_front(chars, at)
+
+  if is_first_in_word(chars, at) { return true }
+  chars.get(at - 1) is some(previous)
+    and (previous is ':' | '–' | '—' or (is_mark(previous) and is_first_in_word(chars, at - 1)))
+    and is_wordy(chars.get(at + 1))
+}
+
+// The word has to have more than punctuation, unlike that of the last mark in `" Le Monde ",`.
+fn is_first_in_word(chars: [Char], at: Size) -> Bool {
+  claim result == is_after_gap(chars, at)
 
   (at == 0 or chars[at - 1].is_space() or punctuation.is_leading(chars[at - 1]))
     and chars[at + 1..].first_where(char => not punctuation.is_trailing(char)) is some(next)
     and not next.is_space()
+}
+
+fn is_mark(char: Char) -> Bool {
+  char is '"' | '“' | '”' | '„' | '«' | '»' | '‹' | '›' | '「' | '」' | '『' | '』'
+    or char is '\'' | '‘' | '’' | '‚'
 }
 
 fn is_inches(chars: [Char], at: Size) -> Bool {
@@ -376,7 +391,16 @@ spec fn ends_quotation(chars: [Char], at: Size, open: [Char]) -> Bool {
   }
 }
 
+// A mark that another follows can only be at the front by coming after a gap.
 spec fn is_at_front(chars: [Char], at: Size) -> Bool {
+  is_after_gap(chars, at)
+    or (at > 0
+      and precedes_wordy(chars, at)
+      and (chars[at - 1] is ':' | '–' | '—'
+        or (is_mark(chars[at - 1]) and is_after_gap(chars, at - 1))))
+}
+
+spec fn is_after_gap(chars: [Char], at: Size) -> Bool {
   at < chars.size
     and (at == 0 or chars[at - 1].is_space() or punctuation.is_leading(chars[at - 1]))
     and any next in at + 1..chars.size {

@@ -91,6 +91,8 @@ test "every short line is quoted as the model says" {
     ("a #‚‘’", 5),
     ("a #'‘’", 5),
     ("a '", 9),
+    (`a :"'`, 6),
+    ("a –—»«’", 5),
     ("1 '\"\u{301}", 5),
   )
   for chars in all_lines(alphabet, size) {
@@ -98,7 +100,7 @@ test "every short line is quoted as the model says" {
   }
 }
 
-const marks = "aé1½ \u{a0}#\u{301}\"“”„«»‹›「」『』'‘’‚".char_list()
+const marks = "aé1½ \u{a0}#:–—\u{301}\"“”„«»‹›「」『』'‘’‚".char_list()
 type Mark = Size where it < marks.size
 
 test "a long line is quoted as the model says" (picks: List<Mark>) {
@@ -241,7 +243,7 @@ fn model(chars: [Char]) -> List<Bool> {
   while at < chars.size {
     is_spent = earlier.any(((first, last)) => first <= at <= last)
       and not follows_gap(chars, at)
-      and (chars.get(at + 1) else ' ') is ' ' | '\u{a0}'
+      and (chars.get(at + 1) else ' ') is ' ' | '\u{a0}' | ':'
     has_closed = closings.has(at) and not begins_word(chars, at)
     end = if is_spent or has_closed { none } else { end_of_single(chars, at) }
     if end is some(last) { quotations.push((at, last)) }
@@ -255,14 +257,14 @@ fn model(chars: [Char]) -> List<Bool> {
 fn end_of_double(chars: [Char], first: Size, edit closings: List<Size>) -> Size? {
   opening = "{chars[first]}"
   if not `"“„«‹「『”»›‚`.contains(opening) { return none }
-  if "”»›‚".contains(opening) and not begins_word(chars, first) { return none }
+  if "”»›‚".contains(opening) and not fronts_word(chars, first) { return none }
   follows_number = chars.get(first - 1) is some('1' | '½')
   if opening == `"` and follows_number and not is_in_word(chars.get(first + 1)) { return none }
 
   var at = first + 1
   while at < chars.size {
     mark = "{chars[at]}"
-    is_opening = `"“”«»‹›`.contains(mark) and begins_word(chars, at)
+    is_opening = `"“”«»‹›`.contains(mark) and fronts_word(chars, at)
     is_apostrophe = mark == "‘" and is_in_word(chars.get(at + 1))
     is_paired = Pair.all.any(each => each.opening == opening and each.closing == mark)
     if is_paired and not is_opening and not is_apostrophe {
@@ -287,11 +289,11 @@ fn end_of_single(chars: [Char], first: Size) -> Size? {
 }
 
 fn end_of_nest(chars: [Char], first: Size) -> Size? {
-  if chars[first] is not '\'' | '‘' or not begins_word(chars, first) { return none }
+  if chars[first] is not '\'' | '‘' or not fronts_word(chars, first) { return none }
 
   var depth = 0
   for at in first..chars.size {
-    if chars[at] is '\'' | '‘' and begins_word(chars, at) {
+    if chars[at] is '\'' | '‘' and fronts_word(chars, at) {
       depth += 1
     } else if chars[at] is '\'' | '’'
         and not follows_gap(chars, at)
@@ -309,6 +311,17 @@ fn follows_gap(chars: [Char], at: Size) -> Bool { at == 0 or chars[at - 1] is ' 
 
 fn begins_word(chars: [Char], at: Size) -> Bool {
   follows_gap(chars, at) and (chars.get(at + 1) else ' ') is not ' ' | '\u{a0}'
+}
+
+fn fronts_word(chars: [Char], at: Size) -> Bool {
+  if follows_gap(chars, at) {
+    return (chars[at + 1..].filter(char => char != ':').first() else ' ') is not ' ' | '\u{a0}'
+  }
+
+  before = "{chars[at - 1]}"
+  follows_quote = Pair.all.any(each => each.opening == before or each.closing == before)
+  is_in_word(chars.get(at + 1))
+    and (":–—".contains(before) or (follows_quote and fronts_word(chars, at - 1)))
 }
 
 fn is_in_word(char: Char?) -> Bool { char is some('a' | 'é' | '1') }
