@@ -42,6 +42,20 @@ test captured {
   "next\u{a0}week", "next week"               => ""
 }
 
+test "a bracket stays if its partner is in the value, and so does what's between them" {
+  expect captured("https://<text>", "https://example.org/Go_(game).") == "example.org/Go_(game)"
+  expect captured("#<text>", each("#f(x)", "(#f(x)),")) == "f(x)"
+  expect captured("#<text>", "#a[0].") == "a[0]"
+  expect captured("#<text>", "#f(x!)") == "f(x!)"
+  expect captured("<text>", "[WIP]fix") == "[WIP]fix"
+  expect captured("<text>", "¡(¿a?)b!") == "(¿a?)b"
+}
+
+test "any other bracket at the end of a word is still ignored" {
+  expect captured("<text>", each("(a)", "[(a)]", "(a", "a)", "(a]")) == "a"
+  expect captured("#<text>", "#f(x]") == "f(x"
+}
+
 test "a number doesn't begin or end with a point or a comma" {
   expect captured("<number><text>", "1.5") == "1|.5"
   expect captured("<number><text>", "1,250,5") == "1,250|,5"

@@ -159,6 +159,18 @@ test "a converter gets the whole of a long word" {
   expect phrases(plain("tag", ["#<text>"]), "#{name}").map(phrase => phrase.captures) == [[name]]
 }
 
+// Gives the title, and then what the pattern captured.
+fn title_and_captures(source: Str, line: Str) -> (Text, List<Text>) {
+  entry = Parser<Phrase>.new([plain("text", [source])]).parse(line)
+  (entry.title, entry.matches.flat_map(each => each.value.captures))
+}
+
+test "a link keeps its own bracket, and a tag doesn't get the sentence's" {
+  expect title_and_captures("https://<text>", "see https://example.org/Go_(game).")
+    == ("see", ["example.org/Go_(game)"])
+  expect title_and_captures("#<text>", "(see #work)") == ("(see", ["work"])
+}
+
 test "a converter gets a pattern's words as the pattern spells them" {
   // The pattern has the micro sign, and the line has the Greek letter that looks the same.
   dose = Field { ..plain("dose", ["<digits> mg|\u{b5}g"]), cues: ["dose"] }
