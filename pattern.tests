@@ -148,6 +148,36 @@ test "a long word that almost matches doesn't make the matcher backtrack" {
   expect captured("<text>-<text>-<text>-<text>x", "-".repeat(20_000)) == "no match"
 }
 
+// Every word of just `size` of these characters.
+fn all_words(alphabet: Str, size: Size) -> List<Text> {
+  var words: List<Text> = [""]
+  for _ in 0..size {
+    words = words.flat_map(word => alphabet.char_list().map(char => "{word}{char}"))
+  }
+
+  words
+}
+
+// Whether the word's brackets all nest, taking its other characters to be `a` and `!`.
+fn is_balanced(word: Str) -> Bool {
+  var brackets = word.replace("a", "").replace("!", "")
+  for _ in 0..word.size { brackets = brackets.replace("()", "").replace("[]", "") }
+  brackets.is_empty()
+}
+
+// Unlike the model, this knows no rules. It only remembers which part the writer meant.
+test "a value whose brackets balance is captured whole, whatever the sentence puts around it" {
+  (before, after) = each(("", ""), ("", "."), ("(", "),"), ("[(", ")]"), ("¿[", ""), ("", "!)]"))
+  for value in all_words("a!()[]", each(1..=6)) {
+    if not is_balanced(value) or value.ends_with("!") { continue }
+    expect captured("#<text>", "{before}#{value}{after}") == value
+
+    // With no # before it, a pair around all of it would be the sentence's.
+    is_wrapped = value[0] is '(' | '[' and is_balanced(value[1..value.size - 1])
+    if not is_wrapped { expect captured("<text>", "{before}{value}{after}") == value }
+  }
+}
+
 type Piece = a | one | point | bracket | digits | number | letters | text
 type Pieces = List<Piece> where 1 <= it.size <= 4
 type Key = a | one | dash | capital | point | bracket
