@@ -19,6 +19,8 @@
 9. The words that a hint reads stay in my title, unless a match takes them.
 10. Listing separators never changes which values I get, or their scores.
 11. No score, however large, makes parsing fail.
+12. A bracket that belongs to my value is never dropped from it as punctuation. Brackets pair only
+    within a word.
 
 ## Other rules
 - Of two sets with the same score, the winner is the one whose first differing match starts earlier,
@@ -26,9 +28,10 @@
 - Words are split at Unicode whitespace. The title has one space between words, except that a
   quotation keeps its own spacing.
 - A claimed word takes its punctuation with it, so `call at noon, then eat` leaves `call then eat`.
-- The punctuation that a match ignores is `( [ ¿ ¡` before it and `. , ; : ! ? … ) ]` after it. No
-  placeholder captures it. None of it is ignored in a word that's nothing but punctuation, so `!!`
-  doesn't match `(!!)` or `!!,`.
+- The punctuation that a match ignores is `( [ ¿ ¡` before it and `. , ; : ! ? … ) ]` after it, apart
+  from a value's own brackets. No placeholder captures it. None of it is ignored in a word that's nothing
+  but punctuation, so `!!` doesn't match `(!!)` or `!!,`.
+- A bracket that isn't ignored has to be read, so `#<text>` doesn't match `(#a)b`.
 - Quotation marks stay in the title. A word that's partly quoted counts as quoted.
 - A `"` after a digit 0 to 9 or one of `¼ ½ ¾ ⅛ ⅜ ⅝ ⅞`, and before no letter or digit, is inches, as in
   `27" screen`. It opens no quotation, though it closes one that's open.

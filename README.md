@@ -85,6 +85,11 @@ Brackets and sentence punctuation around a match are ignored, so `noon` matches 
 match, punctuation has to be in the pattern, so `May, 5` doesn't match `<letters> <digits>`. A cue is
 part of its match, so in `at (noon)` only `(noon)` matches, and `at` stays in the title.
 
+A value keeps its own brackets. Within a word, a `)` or `]` pairs with the nearest open bracket of its
+kind before it. If one of a pair would be ignored and the other wouldn't, neither is, nor is anything
+between them. So `#<text>` captures `f(x)` from `(#f(x)),`, and `<text>` captures all of `[WIP]fix`, but
+just `a` from `(a)`.
+
 A word is read by the first of its spellings that fits, even if the converter refuses that reading.
 To have each one tried, use separate patterns: `["#<text>", "<text>"]` and not `["#<text>|<text>"]`.
 

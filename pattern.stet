@@ -77,15 +77,27 @@ pub type Token { chars: List<Char>, is_letter: List<Bool>, core_start: Size, cor
 pub fn Token.new(word: Str) -> Token {
   chars = unicode.nfc(word).char_list()
   is_letter = letters_in(chars)
-  core_start = chars.find_where(char => not punctuation.is_leading(char)) else 0
+  (start, end) = trimmed(chars)
+
+  // A pair with a bracket in the word itself belongs to it, as in "f(x)" and "[WIP]fix".
+  var core_start = start, core_end = end
+  for pair in punctuation.brackets_in(chars) {
+    if start <= pair.opening < end or start <= pair.closing < end {
+      core_start = min(core_start, pair.opening)
+      core_end = max(core_end, pair.closing + 1)
+    }
+  }
+
+  Token { chars, is_letter, core_start, core_end }
+}
+
+// Where a word starts and ends without the punctuation at its ends.
+fn trimmed(chars: [Char]) -> (Size, Size) {
+  start = chars.find_where(char => not punctuation.is_leading(char)) else 0
   last = chars.find_last_where(char => not punctuation.is_trailing(char))
 
   // A word such as "!!" is all punctuation, so none of it is ignored.
-  if last is some(at) and core_start <= at {
-    Token { chars, is_letter, core_start, core_end: at + 1 }
-  } else {
-    Token { chars, is_letter, core_start: 0, core_end: chars.size }
-  }
+  if last is some(at) and start <= at { (start, at + 1) } else { (0, chars.size) }
 }
 
 // A combining mark is part of a letter only if it's on one. Those in a keycap emoji aren't.

@@ -178,49 +178,50 @@ test "a value whose brackets balance is captured whole, whatever the sentence pu
   }
 }
 
-type Piece = a | one | point | bracket | digits | number | letters | text
+table Piece  | source: Str {
+  a          | "a"
+  one        | "1"
+  point      | "."
+  round      | "("
+  round_end  | ")"
+  square     | "["
+  square_end | "]"
+  digits     | "<digits>"
+  number     | "<number>"
+  letters    | "<letters>"
+  text       | "<text>"
+}
+
 type Pieces = List<Piece> where 1 <= it.size <= 4
-type Key = a | one | dash | capital | point | bracket
+
+const keyboard = "a1-A.()[]".char_list()
+type Key = Size where it < keyboard.size
 type Keys = List<Key> where 1 <= it.size <= 7
 
 test "a word is read as plain backtracking reads it" (pieces: Pieces, keys: Keys) {
-  expect_backtracking(pieces, keys)
+  expect_backtracking(pieces, keys.map(key => "{keyboard[key]}").join(""))
 }
 
 // Generated words seldom fit their patterns, so these are all tried.
 test "each short word is read as plain backtracking reads it" {
   pieces: List<Piece> = [each(Piece.all), each(Piece.all)]
-  for a in Key.all {
-    for b in Key.all {
-      for c in Key.all {
-        for size in 1..=2 {
-          expect_backtracking(pieces[..size], [a, b, c])
-          expect_backtracking(pieces[..size], [a, :one, b, c])
-          expect_backtracking(pieces[..size], [:one, :point, a, b, c])
-        }
-      }
+  for word in all_words("a1-A.(", 3) {
+    for size in 1..=2 {
+      expect_backtracking(pieces[..size], word)
+      expect_backtracking(pieces[..size], "{word[..1]}1{word[1..]}")
+      expect_backtracking(pieces[..size], "1.{word}")
     }
   }
 }
 
-fn expect_backtracking(pieces: [Piece], keys: [Key]) {
-  source = pieces
-    .map(piece => match piece {
-      :a => "a"
-      :one => "1"
-      :point => "."
-      :bracket => "("
-      :digits | :number | :letters | :text => "<{piece.name}>"
-    })
-    .join("")
-  word = keys.map(key => ["a", "1", "-", "A", ".", "("][Int(key)]).join("")
+test "so is each short word of brackets, however they pair up" {
+  pieces: List<Piece> = each([:text], [:a, :text], [:round, :text], [:text, :square_end])
+  for word in all_words("a.()[]", each(1..=6)) { expect_backtracking(pieces, word) }
+}
 
-  // Leading brackets and final points are ignored, unless they're all that there is.
-  var start = 0, end = word.size
-  while word.get(start) == '(' { start += 1 }
-  while word.get(end - 1) == '.' { end -= 1 }
-  core = if start < end { (start, end) } else { (0, word.size) }
-
+fn expect_backtracking(pieces: [Piece], word: Str) {
+  source = pieces.map(piece => piece.source).join("")
+  core = core_of(word)
   var expected: List<Text>? = none
   for first in 0..=core.0 {
     expected = expected else backtrack(pieces, word, first, core)
@@ -229,20 +230,52 @@ fn expect_backtracking(pieces: [Piece], keys: [Key]) {
   expect (source, word, reading_of(source, word)?.captures) == (source, word, expected)
 }
 
+// Punctuation at the ends is ignored, unless it's all that there is, or it's part of a pair with a
+// bracket in the rest.
+fn core_of(word: Str) -> (Int, Int) {
+  var start = 0, end = word.size
+  while word.get(start) is some('(' | '[') { start += 1 }
+  while word.get(end - 1) is some('.' | ')' | ']') { end -= 1 }
+  if start >= end { return (0, word.size) }
+
+  var core = (start, end)
+  for at in start..end {
+    for other in 0..start {
+      if is_pair(word, other, at) and other < core.0 { core.0 = other }
+    }
+
+    for other in end..word.size {
+      if is_pair(word, at, other) and other >= core.1 { core.1 = other + 1 }
+    }
+  }
+
+  core
+}
+
+// Whether `last` is the first place from `first` on where as many have been closed as opened.
+fn is_pair(word: Str, first: Int, last: Int) -> Bool {
+  if "{word[first..=first]}{word[last..=last]}" is not "()" | "[]" { return false }
+  var depth = 0
+  for at in first..=last {
+    if word[at] == word[first] { depth += 1 }
+    if word[at] == word[last] { depth -= 1 }
+    if depth == 0 { return at == last }
+  }
+
+  false
+}
+
 fn backtrack(pieces: [Piece], word: Str, at: Int, core: (Int, Int)) -> List<Text>? {
   piece = pieces.first() else return if at >= core.1 { some(List<Text>()) } else { none }
-  is_literal = piece is :a | :one | :point | :bracket
+  is_literal = piece is not :digits | :number | :letters | :text
   for end in reverse at + 1..word.size + 1 {
     taken = word[at..end]
     does_fit = match piece {
-      :a => taken == "a" or taken == "A"
-      :one => taken == "1"
-      :point => taken == "."
-      :bracket => taken == "("
       :digits => taken == "1".repeat(taken.size)
       :number => taken.split('.').all(run => not run.is_empty() and run == "1".repeat(run.size))
       :letters => taken.lower_ascii() == "a".repeat(taken.size)
       :text => true
+      else => taken.lower_ascii() == piece.source
     }
 
     if not does_fit or not (is_literal or (core.0 <= at and end <= core.1)) { continue }
