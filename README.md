@@ -146,6 +146,7 @@ in the title, that comes after the value, or that counts against the match.
   in `table, 2` or `table (2)`.
 - A hint neither reads nor looks past a quoted word. It does read dismissed words, and words that
   another match takes or another hint reads.
+- To limit a hint to some matches, give it `only_if`, a function from the match's `Phrase` to a `Bool`.
 - The sum is exact, so only the whole of it has to fit in an `Int`.
 
 ## Separators
@@ -238,7 +239,7 @@ So if you parse strangers' input, keep to a few fields and limit its length.
 
 ## What's proved
 These rules hold whenever `parse` returns, for any fields, separators, line and dismissals. The proofs
-are checked for the value types, converters and ratings that this folder uses.
+are checked for the value types and the functions that this folder uses.
 
 Here "quoted" means what the parser reads as quoted, by NOTES.md's rules for marks. That isn't always
 what the writer meant, as the limits above show.
@@ -257,8 +258,9 @@ what the writer meant, as the limits above show.
   the field's cues if it needs one. It takes only the pattern's words, any cue, and its separators.
 - Each match's score is exactly the sum of its field's score, any cue's, its rating and its hints,
   whatever is dismissed or chosen. It's never below 0.
-- A hint counts once if its pattern reads the words next to the value, and otherwise not at all. A hint
-  before may look past one cue. No hint reads or looks past a quoted word.
+- A hint counts once if its pattern reads the words next to the value and any `only_if` accepts the
+  phrase, and otherwise not at all. A hint before may look past one cue. No hint reads or looks past a
+  quoted word.
 - No other compatible set of matches scores higher, so no field, pattern, cue or place in the line is
   overlooked. The only matches left out are those with quoted words, dismissed words or spaces, or a
   score that's below 0 or too large for an `Int`.
@@ -287,7 +289,7 @@ what the writer meant, as the limits above show.
   - a `„`, which runs at least to the next `“`, or the next `”` that closes a quotation
 
 **Also proved**
-- `parse` comes to an end if your converters and ratings do.
+- `parse` comes to an end if your converters, ratings and `only_if` functions do.
 - `after_edit` never panics. Text that the edit leaves is dismissed exactly if it was before. New text
   is dismissed exactly if the span goes on at both sides of the edit.
 
@@ -306,6 +308,6 @@ what the writer meant, as the limits above show.
 - **Which declarations `Parser.new` accepts.**
 - **The demo's times and amounts,** how it weighs them, and its list of separators.
 - **That `parse` doesn't panic,** however large a score is. Some of its indexes and sums are checked as
-  it runs. A panic in your converter or rating passes through it.
+  it runs. A panic in a function of yours passes through it.
 - **Cost.** test/large.stet parses very large lines, and fails if dismissals slow one tenfold, or if
   with hints or separators ten times the line takes fifty times as long.

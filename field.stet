@@ -161,17 +161,20 @@ fn Matcher.match_after(
   var score = i128(@field.score)
   if not cue.is_empty() { score += @field.cue_score }
   if @field.rating is some(rating) { score += rating(phrase, value) }
-  score += @hint_points(Site { words, tokens, start: first + cue.size, pattern: @patterns[index] })
+  site = Site { words, tokens, start: first + cue.size, pattern: @patterns[index] }
+  score += @hint_points(site, phrase)
   if score < 0 { return none }
   Match { field: @field.name, value, span, score: try Int.of(score) }
 }
 
-fn Matcher.hint_points(self, site: Site) -> i128 {
-  claim result == @declared_points(site)
+fn Matcher.hint_points(self, site: Site, phrase: Phrase) -> i128 {
+  claim result == @declared_points(site, phrase)
 
   var points = i128(0)
   for at, each in @field.hints {
-    if site.has_hint(@hints[at], each.side, @cues) { points += each.points }
+    if not site.has_hint(@hints[at], each.side, @cues) { continue }
+    if each.only_if is some(accepts) and not accepts(phrase) { continue }
+    points += each.points
   }
 
   points
@@ -258,7 +261,7 @@ spec fn Matcher.declared_match(
   score = @field.score
     + (if cue.size > 0 { @field.cue_score } else { 0 })
     + (if @field.rating is some(rating) { rating(phrase, value) } else { 0 })
-    + @declared_points(site)
+    + @declared_points(site, phrase)
   if not (0 <= score <= Int.max_value()) { return none }
 
   Match {
@@ -270,11 +273,12 @@ spec fn Matcher.declared_match(
 }
 
 // What the hints are worth. Each that applies counts once.
-spec fn Matcher.declared_points(self, site: Site) -> Int {
+spec fn Matcher.declared_points(self, site: Site, phrase: Phrase) -> Int {
   range_list(0, @hints.size).sum(at => {
     if @field.hints.get(at) is some(each)
         and @hints.get(at) is some(pattern)
-        and site.is_hinted(pattern, each.side, @cues) {
+        and site.is_hinted(pattern, each.side, @cues)
+        and (if each.only_if is some(accepts) { accepts(phrase) } else { true }) {
       each.points
     } else {
       0

@@ -1,5 +1,6 @@
 // Words beside a value that make its match more or less convincing.
 
+import ./field { Phrase }
 import ./pattern { Pattern, Role, Token }
 import ./words { Word }
 
@@ -7,7 +8,13 @@ pub type Side = before | after
 
 // Adds its points to a match if its pattern reads the words next to the value, on its side. It
 // only looks at those words, and claims none of them.
-pub data Hint { pattern: Text, side: Side, points: Int }
+pub data Hint {
+  pattern: Text,
+  side: Side,
+  points: Int,
+  // Limits the hint to the matches whose phrase it accepts.
+  only_if: (fn(Phrase) -> Bool)? = none,
+}
 
 // A value in a line, which `pattern` read from the word at `start`. There's a token for each word.
 pub data Site { words: [Word], tokens: [Token], start: Size, pattern: read Pattern }

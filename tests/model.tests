@@ -39,7 +39,7 @@ type Points = u32 where it <= 3
 type Refusal = nothing | first_pattern | uncued | word(Token)
 type Weight = Int where -3 <= it <= 3
 type Rating = unrated | flat(Weight) | per_word(Weight) | if_cued(Weight) | near_limit(Weight)
-data Clue { slots: Slots, side: Side, points: Weight }
+data Clue { slots: Slots, side: Side, points: Weight, except: Refusal = :nothing }
 type Clues = List<Clue> where it.size <= 3
 
 data Rule {
@@ -229,7 +229,12 @@ fn as_field(index: Size, rule: Rule) -> Field<Phrase> {
     can_repeat: rule.can_repeat,
     rating: if rule.rating is :unrated { none } else { rate(_, _, rule.rating) },
     hints: rule.clues.map(clue => {
-      Hint { pattern: spelled(clue.slots), side: clue.side, points: clue.points }
+      Hint {
+        pattern: spelled(clue.slots),
+        side: clue.side,
+        points: clue.points,
+        only_if: if clue.except is :nothing { none } else { is_accepted(_, clue.except) },
+      }
     }),
   }
 }
@@ -250,6 +255,8 @@ fn convert(phrase: Phrase, refusal: Refusal) -> Phrase? {
 
   if is_refused { none } else { phrase }
 }
+
+fn is_accepted(phrase: Phrase, refusal: Refusal) -> Bool { convert(phrase, refusal) is not none }
 
 fn rate(phrase: Phrase, value: Phrase, rating: Rating) -> Int {
   match rating {
@@ -291,7 +298,9 @@ fn best_reading(rules: [Rule], line: [Typed], picks: [Pick], first: Size) -> Lis
 // The phrase's words are those just before `end`.
 fn score_of(rule: Rule, phrase: Phrase, line: [Typed], end: Size) -> i128 {
   cue_score = if phrase.cue.is_empty() { 0 } else { Int(rule.cue_score) }
-  clues = rule.clues.filter(clue => applies(clue, rule, line, end - phrase.words.size, end))
+  clues = rule.clues
+    .filter(clue => is_accepted(phrase, clue.except))
+    .filter(clue => applies(clue, rule, line, end - phrase.words.size, end))
   i128(rule.score) + cue_score + rate(phrase, phrase, rule.rating) + clues.sum(clue => clue.points)
 }
 

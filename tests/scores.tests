@@ -212,3 +212,11 @@ test "a mistake in a hint's pattern is refused" {
     :unknown_placeholder("nope"),
   )
 }
+
+fn is_bare(phrase: Phrase) -> Bool { phrase.pattern == 0 }
+
+test "a hint may be limited to some matches, and the others keep their scores" {
+  hints: List<Hint> = [Hint { pattern: "pm", side: :after, points: -4, only_if: is_bare }]
+  field = Field { ..number(2), patterns: ["<digits>", "$<digits>"], hints, can_repeat: true }
+  expect scored([field], "7 pm $8 pm 9") == "7 pm pm[$8 = 2][9 = 2]"
+}
