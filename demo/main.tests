@@ -246,3 +246,29 @@ test "a dismissed match takes its separators back to the title" {
   expect on_a_thursday("friday | noon | lunch", "time")
     == ["title   | noon | lunch", "day     2027-01-08 <- friday"]
 }
+
+test "the number before am or pm is a time, and no amount" {
+  expect spanned("set alarm for 7 am") == "set alarm for[7:00 = 3]<7 am>"
+  expect scored("book dinner for 7 pm tomorrow") == "book dinner for[19:00 = 3][2027-01-08 = 4]"
+  expect scored("shift 9 am - 5 pm") == "shift - 5 pm[9:00 = 3]"
+  expect scored(each("call at 7.30 pm", "call at 7.30pm")) == "call[19:30 = 4]"
+}
+
+test "12 noon and 12 midnight are times" {
+  expect spanned("lunch at 12 noon") == "lunch[12:00 = 4]<at 12 noon>"
+  expect scored("book for 12 noon") == "book for[12:00 = 3]"
+  expect scored("flight at 12 midnight") == "flight[0:00 = 4]"
+}
+
+test "any other number beside those words is still an amount, with the same score" {
+  expect scored("haircut $20 pm") == "haircut pm[20.00 = 5]"
+  expect scored("gym $7.30 pm for 12 months") == "gym pm for 12 months[7.30 = 5]"
+  expect scored("2 x 18.50 pm") == "2 x pm[18.50 = 4]"
+  expect scored("lunch 15 noon") == "lunch[15.00 = 2][12:00 = 3]"
+  expect scored("lunch $12 noon") == "lunch[12.00 = 5][12:00 = 3]"
+  expect scored("snack 5 midnight") == "snack midnight[5.00 = 2]"
+}
+
+test "a point stands for the colon only with am or pm" {
+  expect scored("call at 7.30") == "call at[7.30 = 4]"
+}
