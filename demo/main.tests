@@ -272,3 +272,41 @@ test "any other number beside those words is still an amount, with the same scor
 test "a point stands for the colon only with am or pm" {
   expect scored("call at 7.30") == "call at[7.30 = 4]"
 }
+
+// Each way to write a time that says which half of the day it's in, and the time that it means.
+fn spelled_times() -> List<(Text, Text)> {
+  var times: List<(Text, Text)> = [("12 noon", "12:00"), ("12 Midnight", "0:00")]
+  for hour in 0..24 {
+    half = if hour < 12 { "a" } else { "p" }
+    on_the_dial = (hour + 11) % 12 + 1
+    for suffix in ["{half}m", " {half}m", "{half}.m.", " {half}.m.", " {half.upper_ascii()}M"] {
+      times.push(("{on_the_dial}{suffix}", "{hour}:00"))
+      times.push(("{on_the_dial}:05{suffix}", "{hour}:05"))
+      times.push(("{on_the_dial}.59{suffix}", "{hour}:59"))
+    }
+  }
+
+  times
+}
+
+test "a time is read whole, and leaves the amount to a real one" {
+  (before, after) = each(("go", ""), ("go for", ""), ("room", ","))
+  for (typed, meant) in spelled_times() {
+    expect spanned("{before} {typed}{after} 4")
+      == "{before}[{meant} = 3][4.00 = 2]<{typed}{after}><4>"
+  }
+}
+
+test "a time that loses to another stays in the title, and never becomes money" {
+  before = each("or", "for", "-")
+  for (typed, _) in spelled_times() {
+    expect scored("go at 1am {before} {typed}") == "go {before} {typed}[1:00 = 4]"
+  }
+}
+
+test "no whole number is an amount before am or pm, even one that's no hour" (number: u32) {
+  suffix = each("am", "pm", "a.m.", "p.m.")
+  for typed in ["{number}", Int(number).with_commas()] {
+    expect scored("go at 1am for {typed} {suffix}") == "go for {typed} {suffix}[1:00 = 4]"
+  }
+}
