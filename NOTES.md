@@ -75,4 +75,9 @@
 - The demo rates an amount 3 if it has a `$`, else 2 if it has a point, else 0. It takes off 4 after
   `chapter`, `room`, `flight` or `table`, and 4 before `people` or `tickets`, and adds 2 before `total`.
   The full stop in `12.` is no point.
+- In the demo, a point may stand for the colon in a time with `am`, `pm`, `a.m.` or `p.m.`. A number with
+  no `$` is no amount just before one of those if it's whole or makes a time, even one that isn't chosen.
+  So `7 pm`, `13 pm` and `7.30 pm` cost nothing, but `18.50 pm` does.
+- In the demo, `12 noon` and `12 midnight` are times that score as any other does, and their 12 is never
+  an amount. `midnight` alone is no time.
 - The demo's separators are `-`, `–`, `—` and `|`.

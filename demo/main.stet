@@ -32,6 +32,9 @@ fn planner(today: Date) -> Parser<Detail> {
         "<digits>|<digits>:<digits> am|pm|a.m.|p.m.",
         "<digits>am|<digits>pm|<digits>:<digits>am|<digits>:<digits>pm",
         "<digits>a.m.|<digits>p.m.|<digits>:<digits>a.m.|<digits>:<digits>p.m.",
+        "<digits>.<digits> am|pm|a.m.|p.m.",
+        "<digits>.<digits>am|<digits>.<digits>pm|<digits>.<digits>a.m.|<digits>.<digits>p.m.",
+        "12 noon|midnight",
       ],
       cues: ["at"],
       score: 3,
@@ -48,6 +51,9 @@ fn planner(today: Date) -> Parser<Detail> {
         Hint { pattern: "chapter|room|flight|table", side: :before, points: -4 },
         Hint { pattern: "people|tickets", side: :after, points: -4 },
         Hint { pattern: "total", side: :after, points: 2 },
+        // These outweigh any score, so a time is no amount even if the line has a better time.
+        Hint { pattern: "am|pm|a.m.|p.m.", side: :after, points: -6, only_if: looks_like_time },
+        Hint { pattern: "noon|midnight", side: :after, points: -6, only_if: is_twelve },
       ],
     },
     Field { name: "tag", patterns: ["#<text>"], score: 1, convert: read_tag, can_repeat: true },
@@ -69,24 +75,29 @@ fn read_day(phrase: Phrase, today: Date) -> Detail? {
 }
 
 fn read_time(phrase: Phrase) -> Detail? {
-  if phrase.words == ["noon"] { return :time(try TimeOfDay.of(12, 0, 0)) }
+  if phrase.words.has("noon") { return :time(try TimeOfDay.of(12, 0, 0)) }
+  if phrase.words.has("midnight") { return :time(try TimeOfDay.of(0, 0, 0)) }
 
-  hour = try phrase.captures[0].to_int()
-  minutes = phrase.captures.get(1) else "00"
-  if minutes.size != 2 { return none }  // "3:2" is a score.
-
-  minute = try minutes.to_int()
+  clock = try read_clock(phrase.captures[0], phrase.captures.get(1) else "00")
   spelled = phrase.words.join("").replace(".", "")
   is_pm = spelled.ends_with("pm")
   if is_pm or spelled.ends_with("am") {
-    if not (1 <= hour <= 12) { return none }
-    return :time(try TimeOfDay.of(hour % 12 + if is_pm { 12 } else { 0 }, minute, 0))
+    if not is_on_dial(clock) { return none }
+    return :time(try TimeOfDay.of(clock.hour % 12 + if is_pm { 12 } else { 0 }, clock.minute, 0))
   }
 
   // "12" is only a time in "at 12".
   if phrase.captures.size == 1 and phrase.cue.is_empty() { return none }
-  :time(try TimeOfDay.of(hour, minute, 0))
+  :time(clock)
 }
+
+fn read_clock(hour: Str, minutes: Str) -> TimeOfDay? {
+  if minutes.size != 2 { return none }  // "3:2" is a score.
+  TimeOfDay.of(try hour.to_int(), try minutes.to_int(), 0)
+}
+
+// Whether am or pm can follow it.
+fn is_on_dial(clock: TimeOfDay) -> Bool { 1 <= clock.hour <= 12 }
 
 // Commas may group the thousands, as in "1,234.50". Money.read refuses any that's after the point.
 fn read_amount(phrase: Phrase) -> Detail? {
@@ -107,6 +118,16 @@ fn rate_amount(phrase: Phrase, _amount: Detail) -> Int {
   typed = phrase.words[0]
   if typed.has('$') { 3 } else if typed.has('.') { 2 } else { 0 }
 }
+
+// Before "pm", "7" and "7.30" aren't money, but "$20" and "18.50" are.
+fn looks_like_time(amount: Phrase) -> Bool {
+  (whole, fraction) = amount.words[0].cut('.')
+  if whole.has('$') { return false }
+  minutes = fraction else return true
+  read_clock(whole, minutes) is some(clock) and is_on_dial(clock)
+}
+
+fn is_twelve(amount: Phrase) -> Bool { amount.words == ["12"] }
 
 fn read_tag(phrase: Phrase) -> Detail? { :tag(phrase.captures[0]) }
 
