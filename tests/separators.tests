@@ -91,3 +91,33 @@ test "a hint reads a separator, and doesn't look past one" {
   entry = Parser<Int>.new([Field { ..number(), hints }], ["-"]).parse("a - 5")
   expect (entry.title, entry.matches.map(each => each.score)) == ("a", [3])
 }
+
+fn read_words(phrase: Phrase) -> Text? { phrase.words.join(" ") }
+
+fn single_number() -> Field<Text> {
+  Field { name: "number", patterns: ["<digits>"], score: 1, convert: read_words }
+}
+
+// Gives the title and the match each time, as the user dismisses one match after another.
+fn dismiss_each(field: Field<Text>, line: Str) -> List<Text> {
+  parser = Parser<Text>.new([field], ["-"])
+  var seen = List<Text>(), dismissed = List<Span>()
+  loop {
+    entry = parser.parse(line, dismissed)
+    found = entry.matches.first() else return seen
+    typed = line[found.span.start..found.span.end]
+    seen.push("{entry.title}[{found.value} from {typed} = {found.score}]")
+    dismissed.push(found.span)
+  }
+}
+
+test "a match leaves a separator that another could read as its sign" {
+  signed = Field { ..single_number(), patterns: ["<digits>", "- <digits>"] }
+  expect dismiss_each(signed, "9 - 7") == ["- 7[9 from 9 = 1]", "9[- 7 from - 7 = 1]"]
+}
+
+test "a match leaves a separator that another could take as its cue" {
+  cued = Field { ..single_number(), cues: ["-"], needs_cue: each(false, true) }
+  expect dismiss_each(cued, "- 9 - 7") == ["- 7[9 from - 9 = 2]", "- 9[7 from - 7 = 2]"]
+  expect dismiss_each(cued, "- 9 - lunch") == ["lunch[9 from - 9 - = 2]"]
+}
