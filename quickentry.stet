@@ -79,6 +79,15 @@ pub fn Parser.parse<Value: Copy + Owned>(self, line: Str, dismissed: [Span] = []
     result.matches.map(each => each.span),
   )
 
+  // Dismissing a match by its span rules out no other that dismissing its own words wouldn't.
+  claim every at, each in result.matches {
+    every other: Match<Value> {
+      if @declares(other, typed, tokens) and not is_dismissed(other.span, dismissed) {
+        each.span.overlaps(other.span) == chosen[at].span.overlaps(other.span)
+      }
+    }
+  }
+
   // With no separators, nothing changes.
   claim if @separators.is_empty() { identical(result.matches, chosen) }
 

@@ -105,9 +105,45 @@ test "so is each shorter one whose words may be quoted or dismissed" {
   expect_each_line(each(1..=4), words)
 }
 
+// Unlike the model, this knows no rules for separators.
+test "separators change no value or score, whichever matches are dismissed in turn" (
+  rules: Rules,
+  line: Line,
+  clicks: List<Size>,
+) {
+  expect_same_values(rules, line.map(word => word.text()).join(" "), clicks)
+}
+
+test "nor do they in any short line, if patterns and cues read them on either side" {
+  patterns: Patterns = each([[:number]], [[:number], [:a, :number]], [[:b], [:number, :a]])
+  cueing: Cueing = each(:no_cue, :optional([[:a]]), :needed([[:a]]))
+  rule = Rule { ..number_rule(), patterns, cueing, can_repeat: each(false, true) }
+  size = each(1..=6)
+  for digits in 0..3.pow(size) {
+    line = List.filled_by(size, at => Token.all[digits / 3.pow(at) % 3].lower).join(" ")
+    for click in 0..2 { expect_same_values([rule], line, List.filled(size, click)) }
+  }
+}
+
+// Dismisses the same match with separators and without, each by the span that it was given.
+fn expect_same_values(rules: [Rule], line: Str, clicks: [Size]) {
+  fields = List.filled_by(rules.size, index => as_field(index, rules[index]))
+  (plain, separated) = (Parser<Phrase>.new(fields), Parser<Phrase>.new(fields, ["a", "A", "BÉ"]))
+  var narrow = List<Span>(), wide = List<Span>()
+  for click in clicks + [0] {
+    (expected, found) = (plain.parse(line, narrow).matches, separated.parse(line, wide).matches)
+    expect (line, found.map(each => (each.field, each.value, each.score)))
+      == (line, expected.map(each => (each.field, each.value, each.score)))
+
+    if found.is_empty() { return }
+    narrow.push(expected[click % found.size].span)
+    wide.push(found[click % found.size].span)
+  }
+}
+
 // The value is "12", and the separator is "a".
-fn expect_each_line(size: Size, words: [Typed]) {
-  rule = Rule {
+fn number_rule() -> Rule {
+  Rule {
     patterns: [[:number]],
     cueing: :optional([[:b]]),
     score: 1,
@@ -117,10 +153,12 @@ fn expect_each_line(size: Size, words: [Typed]) {
     rating: :unrated,
     clues: [],
   }
+}
 
+fn expect_each_line(size: Size, words: [Typed]) {
   for digits in 0..words.size.pow(size) {
     line = List.filled_by(size, at => words[digits / words.size.pow(at) % words.size])
-    expect_model([rule], line, ["a", `"a"`])
+    expect_model([number_rule()], line, ["a", `"a"`])
   }
 }
 
