@@ -1,9 +1,7 @@
 # Notes
 
 ## Open questions
-- **May several matches each take a separator from the front of the title?** The ticket's cases show
-  only one. Here the rule is applied again whenever it uncovers another, so `friday - - noon - lunch`
-  gives the title `lunch`. Applying it just once would give `- lunch`.
+None.
 
 ## Rules that must always hold
 1. No word of my line is used for two fields.
@@ -17,7 +15,8 @@
 8. Each match has exactly the score that my declaration gives it, whatever is dismissed or chosen, and
    I never get one below 0 or too large for an `Int`.
 9. The words that a hint reads stay in my title, unless a match takes them.
-10. Listing separators never changes which values I get, or their scores.
+10. Listing separators never changes which values I get, or their scores, however many matches I go on to
+    dismiss in that line.
 11. No score, however large, makes parsing fail.
 12. A bracket that belongs to my value is never dropped from it as punctuation. Brackets pair only
     within a word.

@@ -181,6 +181,10 @@ the matches are chosen, they take separators that would otherwise be left in the
 - For as long as the title would then begin with one that's just after a match, that match takes it too.
 - A match takes at most one on each side. It takes none that's quoted or dismissed, or across a
   dismissed space.
+- A match leaves one that another possible match has in its cue or value, if the two share no word. A
+  possible match is one that could have been chosen, so it isn't refused, quoted, dismissed or ruled out
+  by its score. With the patterns `<digits>` and `- <digits>`, the 9 in `9 - 7` leaves the `-`, so
+  dismissing it gives `- 7`, as it would with no separators.
 
 A match's span grows to cover what it takes, so dismissing the match puts its separators back in the
 title. Its phrase, value and score don't change. To patterns, cues and hints, a separator is a word

@@ -65,7 +65,8 @@ pub fn Parser.parse<Value: Copy + Owned>(self, line: Str, dismissed: [Span] = []
 
   // The matches as they're chosen, before they take any separators.
   spec barred = Dismissals.new(dismissed)
-  spec chosen = @best_of(@find_matches(typed, tokens, barred))
+  spec offered = @find_matches(typed, tokens, barred)
+  spec chosen = @best_of(offered)
 
   // Each match has the value and the score that its field declares. Only its span changes.
   claim result.matches.size == chosen.size and every at, each in result.matches {
@@ -74,10 +75,12 @@ pub fn Parser.parse<Value: Copy + Owned>(self, line: Str, dismissed: [Span] = []
   }
 
   // It grows over just the separators that it's due.
-  claim Separators { listed: @separators, words: typed, off_limits: barred }.is_widening(
-    chosen.map(each => each.span),
-    result.matches.map(each => each.span),
-  )
+  claim Separators {
+    listed: @separators,
+    words: typed,
+    off_limits: barred,
+    possible: offered.map(each => each.span),
+  }.is_widening(chosen.map(each => each.span), result.matches.map(each => each.span))
 
   // Dismissing a match by its span rules out no other that dismissing its own words wouldn't.
   claim every at, each in result.matches {
@@ -150,10 +153,20 @@ pub fn Parser.parse<Value: Copy + Owned>(self, line: Str, dismissed: [Span] = []
 
   line_words = words.split(line)
   off_limits = Dismissals.new(dismissed)
-  var matches = @best_of(@find_matches(line_words, tokens_of(line_words), off_limits))
-  in_line = Separators { listed: @separators, words: line_words, off_limits }
+  found = @find_matches(line_words, tokens_of(line_words), off_limits)
+  var matches = @best_of(found)
+  possible = found.map(each => each.span)
+  in_line = Separators { listed: @separators, words: line_words, off_limits, possible }
   spans = in_line.widen(matches.map(each => each.span))
+  prove every each in matches { @declares(each, typed, tokens) }
+  prove every other: Match<Value> {
+    if @declares(other, typed, tokens) and not is_dismissed(other.span, dismissed) {
+      possible.has(other.span)
+    }
+  }
+
   for at, span in spans { matches[at].span = span }
+  prove every at, each in matches { each.span == spans[at] }
   Entry { title: title_without(line_words, spans), matches }
 }
 

@@ -4,31 +4,42 @@ import ./dismissals { Dismissals }
 import ./span { Span }
 import ./words { Word, are_in_order, is_claimable }
 
-// The separators that an author listed, and the line to look for them in.
-pub data Separators { listed: [Text], words: [Word], off_limits: read Dismissals }
+// The separators that an author listed, and the line to look for them in. `possible` has the span
+// of each match that could have been chosen.
+pub data Separators { listed: [Text], words: [Word], off_limits: read Dismissals, possible: [Span] }
 
-// Returns the spans of the chosen matches, each grown over the separators that it takes.
+// Returns the spans of the chosen matches, each grown over the separators that it takes. A match
+// leaves one that a possible match beside it would read, or dismissing the first would rule out the
+// second.
 pub fn Separators.widen(self, chosen: [Span]) -> List<Span> {
-  proved require are_in_order(@words) and @can_claim(chosen)
+  proved require @is_well_formed() and @can_claim(chosen)
   claim @can_claim(result)
   claim @is_widening(chosen, result)
+
+  // A span that has grown overlaps no possible match that it didn't before.
+  claim every at, span in chosen {
+    every other in @possible { result[at].overlaps(other) == span.overlaps(other) }
+  }
 
   if @listed.is_empty() { return copy chosen }
   @take_from_front(@take_before(chosen))
 }
 
-// Each match takes the separator just before it, unless the previous match has that word.
+// Each match takes the separator just before it, unless the previous match has that word or a
+// possible one ends with it.
 fn Separators.take_before(self, chosen: [Span]) -> List<Span> {
-  proved require are_in_order(@words) and @can_claim(chosen)
+  proved require @is_well_formed() and @can_claim(chosen)
   claim result.size == chosen.size and @can_claim(result)
   claim every at, span in chosen {
     @is_start(chosen, at, result[at].start) and result[at].end == span.end
   }
 
+  ends = @possible.map(each => each.end).sorted()
   var spans = copy chosen
   for at, span in chosen {
     word = @word_before(span) else continue
-    is_free = at == 0 or chosen[at - 1].end <= word.span.start
+    is_free =
+      (at == 0 or chosen[at - 1].end <= word.span.start) and not has_offset(ends, word.span.end)
     if is_free and @can_take(word, Span { start: word.span.start, end: span.start }) {
       spans[at] = Span { start: word.span.start, end: span.end }
     }
@@ -38,14 +49,16 @@ fn Separators.take_before(self, chosen: [Span]) -> List<Span> {
 }
 
 // Each match with nothing of the title before it takes the separator just after it, unless the next
-// match has that word. Taking one may leave the next match with nothing before it either.
+// match has that word or a possible one starts with it. Taking one may leave the next match with
+// nothing before it either.
 fn Separators.take_from_front(self, chosen: [Span]) -> List<Span> {
-  proved require are_in_order(@words) and @can_claim(chosen)
+  proved require @is_well_formed() and @can_claim(chosen)
   claim result.size == chosen.size and @can_claim(result)
   claim every at, span in chosen {
     result[at].start == span.start and @is_end(result, at, span.end)
   }
 
+  starts = @possible.map(each => each.start).sorted()
   var spans = copy chosen
   for at, span in chosen {
     invariant spans.size == chosen.size and @can_claim(spans)
@@ -59,7 +72,8 @@ fn Separators.take_from_front(self, chosen: [Span]) -> List<Span> {
     if has_title_begun { break }
 
     word = @word_after(span) else break
-    is_free = at == chosen.size - 1 or word.span.end <= chosen[at + 1].start
+    is_free = (at == chosen.size - 1 or word.span.end <= chosen[at + 1].start)
+      and not has_offset(starts, word.span.start)
     if is_free and @can_take(word, Span { start: span.end, end: word.span.end }) {
       spans[at] = Span { start: span.start, end: word.span.end }
     }
@@ -81,7 +95,19 @@ fn Separators.word_after(self, span: Span) -> read Word? {
   @words.get(@words.partition_point(word => word.span.start < span.end))
 }
 
+fn has_offset(offsets: [Size], wanted: Size) -> Bool {
+  proved require offsets.is_sorted()
+  claim result == offsets.has(wanted)
+
+  offsets.get(offsets.partition_point(each => each < wanted)) == wanted
+}
+
 // The claims above are written in terms of these definitions.
+
+spec fn Separators.is_well_formed(self) -> Bool {
+  are_in_order(@words)
+    and every each in @possible { each.start < each.end and is_claimable(each, @words) }
+}
 
 // Whether the spans are in order and apart, and made of whole words that aren't quoted or
 // dismissed.
@@ -124,13 +150,16 @@ spec fn Separators.takes_before(self, chosen: [Span], at: Size, word: Word) -> B
   at < chosen.size
     and @has_no_word(word.span.end, chosen[at].start)
     and @is_separator(word, word.span.start, chosen[at].start)
+    and not @is_needed(word, chosen[at].start, chosen[at].end)
     and every earlier in 0..at { chosen[earlier].end <= word.span.start }
 }
 
 // Whether the word is a separator just after the match, that would be the first word of the title.
 spec fn Separators.takes_after(self, grown: [Span], at: Size, old_end: Size, word: Word) -> Bool {
-  @has_no_word(old_end, word.span.start)
+  at < grown.size
+    and @has_no_word(old_end, word.span.start)
     and @is_separator(word, old_end, word.span.end)
+    and not @is_needed(word, grown[at].start, old_end)
     and @is_all_taken(grown, old_end)
     and every later in at + 1..grown.size { word.span.end <= grown[later].start }
 }
@@ -141,6 +170,13 @@ spec fn Separators.is_separator(self, word: Word, start: Size, end: Size) -> Boo
     and not word.is_quoted
     and start <= end
     and not @off_limits.touches(Span { start, end })
+}
+
+// Whether a possible match has the word, and nothing from `start` up to `end`.
+spec fn Separators.is_needed(self, word: Word, start: Size, end: Size) -> Bool {
+  any other in @possible {
+    other.overlaps(word.span) and (other.end <= start or end <= other.start)
+  }
 }
 
 // Whether there's only whitespace, if anything, from `start` up to `end`.

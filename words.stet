@@ -116,11 +116,13 @@ pub spec fn are_in_order(words: [Word]) -> Bool {
 
 // Whether a span is made of whole words, none of which is quoted.
 pub spec fn is_claimable(span: Span, words: [Word]) -> Bool {
-  every word in words {
-    if word.span.overlaps(span) {
-      span.start <= word.span.start and word.span.end <= span.end and not word.is_quoted
+  (any first in words { first.span.start == span.start })
+    and (any last in words { last.span.end == span.end })
+    and every word in words {
+      if word.span.overlaps(span) {
+        span.start <= word.span.start and word.span.end <= span.end and not word.is_quoted
+      }
     }
-  }
 }
 
 // Whether the span has all the bytes of the character at `index`.

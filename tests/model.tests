@@ -111,7 +111,7 @@ test "separators change no value or score, whichever matches are dismissed in tu
   line: Line,
   clicks: List<Size>,
 ) {
-  expect_same_values(rules, line.map(word => word.text()).join(" "), clicks)
+  expect_same_values(rules, line, clicks)
 }
 
 test "nor do they in any short line, if patterns and cues read them on either side" {
@@ -120,13 +120,18 @@ test "nor do they in any short line, if patterns and cues read them on either si
   rule = Rule { ..number_rule(), patterns, cueing, can_repeat: each(false, true) }
   size = each(1..=6)
   for digits in 0..3.pow(size) {
-    line = List.filled_by(size, at => Token.all[digits / 3.pow(at) % 3].lower).join(" ")
+    line = List.filled_by(size, at => {
+      Typed { token: Token.all[digits / 3.pow(at) % 3], is_upper: false, marking: 0 }
+    })
+
+    expect_model([rule], line, ["a"])
     for click in 0..2 { expect_same_values([rule], line, List.filled(size, click)) }
   }
 }
 
 // Dismisses the same match with separators and without, each by the span that it was given.
-fn expect_same_values(rules: [Rule], line: Str, clicks: [Size]) {
+fn expect_same_values(rules: [Rule], words: [Typed], clicks: [Size]) {
+  line = words.map(word => word.text()).join(" ")
   fields = List.filled_by(rules.size, index => as_field(index, rules[index]))
   (plain, separated) = (Parser<Phrase>.new(fields), Parser<Phrase>.new(fields, ["a", "A", "BÉ"]))
   var narrow = List<Span>(), wide = List<Span>()
@@ -213,7 +218,7 @@ fn expect_model(rules: [Rule], line: [Typed], separators: [Text] = []) {
 
   fields = List.filled_by(rules.size, index => as_field(index, rules[index]))
   entry = Parser<Phrase>.new(fields, separators).parse(text, dismissed)
-  picks = with_separators(best_reading(rules, line, [], 0), line, separators)
+  picks = with_separators(best_reading(rules, line, [], 0), rules, line, separators)
 
   expect entry.matches == picks.map(pick => Match {
     field: "{pick.rule}",
@@ -231,10 +236,11 @@ fn title_places(picks: [Pick], line: [Typed]) -> List<Int> {
     .filter(at => not picks.any(pick => pick.first <= at < pick.end))
 }
 
-fn with_separators(chosen: [Pick], line: [Typed], separators: [Text]) -> List<Pick> {
+fn with_separators(chosen: [Pick], rules: [Rule], line: [Typed], separators: [Text]) -> List<Pick> {
   var picks = copy chosen
   for at in title_places(chosen, line) {
     owner = chosen.find_where(pick => pick.first == at + 1) else continue
+    if is_needed(at, chosen[owner], rules, line) { continue }
     if is_separator(line[at], separators) and not line[at].is_before_dismissed_space() {
       picks[owner].first = at
     }
@@ -243,12 +249,27 @@ fn with_separators(chosen: [Pick], line: [Typed], separators: [Text]) -> List<Pi
   loop {
     at = title_places(picks, line).first() else return picks
     owner = chosen.find_where(pick => pick.end == at) else return picks
+    if is_needed(at, chosen[owner], rules, line) { return picks }
     if not is_separator(line[at], separators) or line[at - 1].is_before_dismissed_space() {
       return picks
     }
 
     picks[owner].end = at + 1
   }
+}
+
+// Whether some possible match has the word at `at`, and shares none with the pick.
+fn is_needed(at: Size, pick: Pick, rules: [Rule], line: [Typed]) -> Bool {
+  for first in 0..=at {
+    for end in at + 1..=line.size {
+      is_apart = end <= pick.first or pick.end <= first
+      if is_apart and rules.any(rule => not ways_to_take(rule, line, first, end).is_empty()) {
+        return true
+      }
+    }
+  }
+
+  false
 }
 
 fn is_separator(word: Typed, separators: [Text]) -> Bool {
@@ -316,8 +337,7 @@ fn best_reading(rules: [Rule], line: [Typed], picks: [Pick], first: Size) -> Lis
       if not rule.can_repeat and picks.any(pick => pick.rule == index) { continue }
 
       // Of a rule's ways to take the same words, only the first of the best could be preferred.
-      ways = phrases_for(rule, line[first..end])
-        .filter(way => 0 <= score_of(rule, way, line, end) <= Int.max_value())
+      ways = ways_to_take(rule, line, first, end)
       phrase = ways.sorted_by(way => -score_of(rule, way, line, end)).first() else continue
       pick = Pick { rule: index, first, end, score: score_of(rule, phrase, line, end), phrase }
       readings.push(best_reading(rules, line, picks + [pick], end))
@@ -331,6 +351,11 @@ fn best_reading(rules: [Rule], line: [Typed], picks: [Pick], first: Size) -> Lis
   }
 
   best
+}
+
+fn ways_to_take(rule: Rule, line: [Typed], first: Size, end: Size) -> List<Phrase> {
+  phrases_for(rule, line[first..end])
+    .filter(way => 0 <= score_of(rule, way, line, end) <= Int.max_value())
 }
 
 // The phrase's words are those just before `end`.

@@ -121,3 +121,22 @@ test "a match leaves a separator that another could take as its cue" {
   expect dismiss_each(cued, "- 9 - 7") == ["- 7[9 from - 9 = 2]", "- 9[7 from - 7 = 2]"]
   expect dismiss_each(cued, "- 9 - lunch") == ["lunch[9 from - 9 - = 2]"]
 }
+
+fn refuse_sign(phrase: Phrase) -> Text? {
+  if phrase.pattern == 0 { read_words(phrase) } else { none }
+}
+
+fn rate_sign(phrase: Phrase, _value: Text, points: Int) -> Int { phrase.pattern * points }
+
+test "a match that couldn't have been chosen keeps no separator in the title" {
+  signed = Field { ..single_number(), patterns: ["<digits>", "- <text>"] }
+  (field, line, dismissed): (Field<Text>, Str, List<Span>) = each(
+    (Field { ..signed, convert: refuse_sign }, "9 - a", []),
+    (Field { ..signed, rating: rate_sign(_, _, -2) }, "9 - a", []),
+    (Field { ..signed, rating: rate_sign(_, _, Int.max_value()) }, "9 - a", []),
+    (signed, `9 - "a"`, []),
+    (signed, "9 - a", [Span { start: 4, end: 5 }]),
+    (signed, "9 - a", [Span { start: 3, end: 4 }]),
+  )
+  expect Parser<Text>.new([field], ["-"]).parse(line, dismissed).title == line[4..]
+}
