@@ -172,9 +172,7 @@ fn Matcher.hint_points(self, site: Site, phrase: Phrase) -> i128 {
 
   var points = i128(0)
   for at, each in @field.hints {
-    if not site.has_hint(@hints[at], each.side, @cues) { continue }
-    if each.only_if is some(accepts) and not accepts(phrase) { continue }
-    points += each.points
+    if site.has_hint(@hints[at], each.side, @cues) and each.is_for(phrase) { points += each.points }
   }
 
   points
@@ -278,7 +276,7 @@ spec fn Matcher.declared_points(self, site: Site, phrase: Phrase) -> Int {
     if @field.hints.get(at) is some(each)
         and @hints.get(at) is some(pattern)
         and site.is_hinted(pattern, each.side, @cues)
-        and (if each.only_if is some(accepts) { accepts(phrase) } else { true }) {
+        and each.is_for(phrase) {
       each.points
     } else {
       0

@@ -16,6 +16,10 @@ pub data Hint {
   only_if: (fn(Phrase) -> Bool)? = none,
 }
 
+pub fn Hint.is_for(self, phrase: Phrase) -> Bool {
+  if @only_if is some(accepts) { accepts(phrase) } else { true }
+}
+
 // A value in a line, which `pattern` read from the word at `start`. There's a token for each word.
 pub data Site { words: [Word], tokens: [Token], start: Size, pattern: read Pattern }
 
