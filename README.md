@@ -271,9 +271,8 @@ what the writer meant, as the limits above show.
 
 **Separators**
 - Each match takes exactly the separators that the rules above give it, and none if none are listed.
-- Given the same dismissed spans, listing separators changes only the matches' spans, and not their
-  fields, values or scores. But dismissing a match by its span dismisses its separators too. That can
-  change what you get next, if one of your cues or patterns would have read them.
+- Listing separators changes only the matches' spans, and not their fields, values or scores. That
+  still holds however many matches you go on to dismiss in that line, each by the span that it was given.
 
 **Quotes**
 - No match takes text in a double quotation, which is any pair but `'…'` and `‘…’`.

@@ -185,9 +185,68 @@ pub proof fn separators_change_no_value<Value: Copy + Owned>(
   }
 }
 
+// That still holds as the user goes on dismissing matches, though each parser gives them spans of
+// its own. If the two lists of spans rule out the same matches, as two empty ones do, then so do
+// the lists after one more dismissal.
+pub proof fn dismissing_keeps_values_alike<Value: Copy + Owned>(
+  a: Parser<Value>,
+  b: Parser<Value>,
+  line: Str,
+  from_a: [Span],
+  from_b: [Span],
+) {
+  require identical(a.matchers, b.matchers)
+
+  spec typed = words.split(line)
+
+  claim if a.parse(line, from_a) returns first
+      and b.parse(line, from_b) returns second
+      and a.rule_out_alike(typed, from_a, from_b) {
+    first.matches.size == second.matches.size and every at, each in first.matches {
+      identical(second.matches[at], Match { ..each, span: second.matches[at].span })
+        and a.rule_out_alike(typed, from_a + [each.span], from_b + [second.matches[at].span])
+    }
+  } by {
+    spec tokens = tokens_of(typed)
+    same_matches_are_found(a, typed, tokens, Dismissals.new(from_a), Dismissals.new(from_b))
+    prove identical(
+      a.find_matches(typed, tokens, Dismissals.new(from_a)),
+      b.find_matches(typed, tokens, Dismissals.new(from_b)),
+    )
+    prove every each: Match<Value> {
+      a.declares(each, typed, tokens) == b.declares(each, typed, tokens)
+    }
+  }
+}
+
+proof fn same_matches_are_found<Value: Copy + Owned>(
+  parser: Parser<Value>,
+  typed: [Word],
+  tokens: [Token],
+  one: Dismissals,
+  other: Dismissals,
+) {
+  require words.are_in_order(typed)
+  claim if parser.find_matches(typed, tokens, one) returns first
+      and parser.find_matches(typed, tokens, other) returns second
+      and (every each: Match<Value> {
+        if parser.declares(each, typed, tokens) {
+          one.touches(each.span) == other.touches(each.span)
+        }
+      }) {
+    identical(first, second)
+  } by {
+    filter_same(
+      parser.all_matches(typed, tokens),
+      each => not one.touches(each.span),
+      each => not other.touches(each.span),
+    )
+  }
+}
+
 // Returns every match, in the order that settles ties: the earliest, then the longest, and then as
 // they were declared.
-fn Parser.find_matches(
+fn Parser.find_matches<Value: Copy + Owned>(
   self,
   line_words: [Word],
   tokens: [Token],
@@ -209,9 +268,19 @@ fn Parser.find_matches(
   }
 
   claim are_sorted(result)
+  claim identical(
+    result,
+    in_tie_order(
+      @all_matches(line_words, tokens).filter(each => not off_limits.touches(each.span))
+    ),
+  )
 
   var found = @all_matches(line_words, tokens)
   found.retain(each => not off_limits.overlaps(each.span))
+  in_tie_order(found)
+}
+
+fn in_tie_order<Value: Copy + Owned>(take found: List<Match<Value>>) -> List<Match<Value>> {
   found.sort_by(each => (each.span.start, -each.span.end))
   found
 }
@@ -331,6 +400,19 @@ spec fn Parser.declares(self, found: Match<Value>, line_words: [Word], tokens: [
 
 spec fn is_dismissed(span: Span, dismissed: [Span]) -> Bool {
   dismissed.any(text => text.overlaps(span))
+}
+
+spec fn Parser.rule_out_alike(
+  self,
+  line_words: [Word],
+  some_spans: [Span],
+  others: [Span],
+) -> Bool {
+  every each: Match<Value> {
+    if @declares(each, line_words, tokens_of(line_words)) {
+      is_dismissed(each.span, some_spans) == is_dismissed(each.span, others)
+    }
+  }
 }
 
 spec fn is_listed<Value>(wanted: Match<Value>, matches: [Match<Value>]) -> Bool {
