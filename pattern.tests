@@ -56,6 +56,22 @@ test "any other bracket at the end of a word is still ignored" {
   expect captured("#<text>", "#f(x]") == "f(x"
 }
 
+test "between a pattern's own brackets, <text> takes any punctuation" {
+  expect captured("[<text>]", "[Yahoo!]") == "Yahoo!"
+  expect captured("[<text>]", "[Inc.],") == "Inc."
+  expect captured("[<text>]", "[main()]") == "main()"
+  expect captured("[<text>]", "[(a)b]") == "(a)b"
+  expect captured("[<text>]", "[[a]]") == "[a]"
+  expect captured("(<text>)", each("(U.S.)", "(U.S.))")) == "U.S."
+}
+
+test "that takes both brackets of one pair, in one word" {
+  expect captured("[<text>]", "[a]]") == "a"
+  expect captured(each("<text>", "[<text>"), "[Yahoo!]") == "Yahoo"
+  expect captured("[<text>)", "[Yahoo!)") == "no match"
+  expect captured("[<text> <text>]", "[Yahoo Inc.]") == "no match"
+}
+
 test "a number doesn't begin or end with a point or a comma" {
   expect captured("<number><text>", "1.5") == "1|.5"
   expect captured("<number><text>", "1,250,5") == "1,250|,5"

@@ -171,6 +171,10 @@ test "a link keeps its own bracket, and a tag doesn't get the sentence's" {
   expect title_and_captures("#<text>", "(see #work)") == ("(see", ["work"])
 }
 
+test "a pattern's own brackets take a value that ends in punctuation" {
+  expect title_and_captures("[<text>]", "call [Yahoo!]") == ("call", ["Yahoo!"])
+}
+
 test "a converter gets a pattern's words as the pattern spells them" {
   // The pattern has the micro sign, and the line has the Greek letter that looks the same.
   dose = Field { ..plain("dose", ["<digits> mg|\u{b5}g"]), cues: ["dose"] }
