@@ -194,6 +194,15 @@ test "a value whose brackets balance is captured whole, whatever the sentence pu
   }
 }
 
+test "whatever a writer puts in a pattern's own brackets is captured, if its brackets balance" {
+  (opening, closing) = each(("[", "]"), ("(", ")"), ("[[", "]]"), ("#(", ")!"), ("¡(", ")"))
+  (before, after) = each(("", ""), ("", ","), ("¿", "?)]"))
+  for value in all_words("a!¡()[]", each(1..=5)) {
+    if not value.has('a') or not is_balanced(value.replace("¡", "")) { continue }
+    expect captured("{opening}<text>{closing}", "{before}{opening}{value}{closing}{after}") == value
+  }
+}
+
 table Piece  | source: Str {
   a          | "a"
   one        | "1"
