@@ -28,8 +28,10 @@ None.
   quotation keeps its own spacing.
 - A claimed word takes its punctuation with it, so `call at noon, then eat` leaves `call then eat`.
 - The punctuation that a match ignores is `( [ ¿ ¡` before it and `. , ; : ! ? … ) ]` after it, apart
-  from a value's own brackets. No placeholder captures it. None of it is ignored in a word that's nothing
-  but punctuation, so `!!` doesn't match `(!!)` or `!!,`.
+  from a value's own brackets. No placeholder captures it, except between a pattern's own brackets. None
+  of it is ignored in a word that's nothing but punctuation, so `!!` doesn't match `(!!)` or `!!,`.
+- A pattern's own brackets let `<text>` take such punctuation only if all that word's placeholders are
+  between them. That matters only where brackets cross, so `<text>(<text>)` doesn't match `[(a]b!)`.
 - A bracket that isn't ignored has to be read, so `#<text>` doesn't match `(#a)b`.
 - Quotation marks stay in the title. A word that's partly quoted counts as quoted.
 - A `"` after a digit 0 to 9 or one of `¼ ½ ¾ ⅛ ⅜ ⅝ ⅞`, and before no letter or digit, is inches, as in

@@ -90,6 +90,10 @@ kind before it. If one of a pair would be ignored and the other wouldn't, neithe
 between them. So `#<text>` captures `f(x)` from `(#f(x)),`, and `<text>` captures all of `[WIP]fix`, but
 just `a` from `(a)`.
 
+Where a pattern's literal text reads both brackets of a pair, `<text>` may capture any punctuation
+between them, so `[<text>]` captures `Yahoo!` from `[Yahoo!]`. Both rules hold only within one word, so
+`[<text> <text>]` doesn't match `[Yahoo Inc.]`.
+
 A word is read by the first of its spellings that fits, even if the converter refuses that reading.
 To have each one tried, use separate patterns: `["#<text>", "<text>"]` and not `["#<text>|<text>"]`.
 
@@ -298,7 +302,7 @@ what the writer meant, as the limits above show.
 
 ## What's only tested
 - **What one pattern reads at one place.** The proofs take that as given, so its syntax,
-  placeholders, case, accents and punctuation rest on examples, and on a backtracking model of a word.
+  placeholders, case, accents, punctuation and brackets rest on examples, and on a backtracking model of a word.
   That includes which punctuation stops a hint. The proofs about quotes also take the list of ignored
   punctuation as given.
 - **Which single marks pair up,** as in the part of a quotation that follows a nested one, and that
@@ -313,4 +317,4 @@ what the writer meant, as the limits above show.
 - **That `parse` doesn't panic,** however large a score is. Some of its indexes and sums are checked as
   it runs. A panic in a function of yours passes through it.
 - **Cost.** test/large.stet parses very large lines, and fails if dismissals slow one tenfold, or if
-  with hints or separators ten times the line takes fifty times as long.
+  with hints, separators or nested brackets ten times the line takes fifty times as long.

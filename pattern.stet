@@ -1,7 +1,7 @@
 // Word patterns, such as "<digits>:<digits> am|pm". README.md gives their syntax.
 
 import unicode
-import ./punctuation
+import ./punctuation { Brackets }
 
 type Placeholder = digits | number | letters | text
 
@@ -70,9 +70,15 @@ fn read_spellings(chars: [Char]) -> List<Spelling> fails Mistake {
 }
 
 // A word of the line, ready to be matched. Its core is what's left without the punctuation that a
-// sentence puts around it, and is the only part that a placeholder can take.
-pub type Token { chars: List<Char>, is_letter: List<Bool>, core_start: Size, core_end: Size }
-  where core_start <= core_end <= chars.size and is_letter.size == chars.size
+// sentence puts around it. A placeholder can take only that, unless the pattern reads one of the
+// pairs of brackets `around` it, which are in the order that they close.
+pub type Token {
+  chars: List<Char>,
+  is_letter: List<Bool>,
+  core_start: Size,
+  core_end: Size,
+  around: List<Brackets>,
+} where core_start <= core_end <= chars.size and is_letter.size == chars.size
 
 pub fn Token.new(word: Str) -> Token {
   chars = unicode.nfc(word).char_list()
@@ -80,15 +86,17 @@ pub fn Token.new(word: Str) -> Token {
   (start, end) = trimmed(chars)
 
   // A pair with a bracket in the word itself belongs to it, as in "f(x)" and "[WIP]fix".
-  var core_start = start, core_end = end
+  var core_start = start, core_end = end, around = List<Brackets>()
   for pair in punctuation.brackets_in(chars) {
     if start <= pair.opening < end or start <= pair.closing < end {
       core_start = min(core_start, pair.opening)
       core_end = max(core_end, pair.closing + 1)
+    } else {
+      around.push(pair)
     }
   }
 
-  Token { chars, is_letter, core_start, core_end }
+  Token { chars, is_letter, core_start, core_end, around }
 }
 
 // Where a word starts and ends without the punctuation at its ends.
@@ -147,10 +155,70 @@ data Edges { latest_start: Size, earliest_end: Size }
 
 fn Token.read_any(self, spellings: [Spelling], edges: Edges) -> Reading? {
   for spelling in spellings {
+    if @read_in_brackets(spelling, edges) is some(reading) { return reading }
     if @read(spelling, edges) is some(reading) { return reading }
   }
 
   none
+}
+
+// Reads the word with a pair of its brackets as the spelling's own, which lets the placeholders
+// between them take punctuation. The widest reading wins.
+fn Token.read_in_brackets(self, spelling: Spelling, edges: Edges) -> Reading? {
+  if @around.is_empty() { return none }
+
+  first = try spelling.find_where(part => part is :placeholder(_))
+  last = try spelling.find_last_where(part => part is :placeholder(_))
+  (head, tail) = (spelling[..=first], spelling[last..])
+  for (start, end) in @bracketed_extents(head, tail, edges)
+      .sorted_by(((start, end)) => (start, -end)) {
+    (core_start, core_end) = (start + first, end - tail.size + 1)
+    takes_punctuation = core_start < @core_start or core_end > @core_end
+    if core_start >= core_end or not takes_punctuation { continue }
+
+    widened = Token { ..copy self, core_start, core_end }
+    if widened.read(spelling, Edges { latest_start: start, earliest_end: end }) is some(reading) {
+      return reading
+    }
+  }
+
+  none
+}
+
+// Where a spelling could start and end, if a literal in its head and one in its tail read a pair of
+// brackets. The head ends with its first placeholder, and the tail starts with its last.
+//
+// For any two literals, only the outermost pair that fits is listed, or a deep nest would take
+// quadratic time. An inner pair can only fit too if both placeholders are <text>, which could take
+// the brackets in between as well.
+fn Token.bracketed_extents(self, head: [Part], tail: [Part], edges: Edges) -> List<(Int, Int)> {
+  var extents = List<(Int, Int)>()
+  for opening in 0..head.size - 1 {
+    for closing in 1..tail.size {
+      for pair in reverse @around {
+        (start, end) = (pair.opening - opening, pair.closing - closing + tail.size)
+        if start <= edges.latest_start
+            and end >= edges.earliest_end
+            and @has_run(head, start)
+            and @has_run(tail, end - tail.size) {
+          extents.push((start, end))
+          break
+        }
+      }
+    }
+  }
+
+  extents
+}
+
+// Whether each part could take one character from `start` on, in the core or not.
+fn Token.has_run(self, parts: [Part], start: Int) -> Bool {
+  if start < 0 or start + parts.size > @chars.size { return false }
+  for index, part in parts {
+    if not @is_kind(part, start + index) { return false }
+  }
+
+  true
 }
 
 // Each placeholder takes as much as it can while the rest of the spelling still fits.
@@ -204,12 +272,15 @@ fn Token.fits_by(self, part: Part, latest: Size) -> Bool {
 }
 
 fn Token.fits(self, part: Part, at: Size) -> Bool {
+  (part is :literal(_) or @core_start <= at < @core_end) and @is_kind(part, at)
+}
+
+fn Token.is_kind(self, part: Part, at: Size) -> Bool {
   require at < @chars.size
 
   char = @chars[at]
   match part {
     :literal(declared) => unicode.fold_char(char) == unicode.fold_char(declared)
-    :placeholder(_) if not (@core_start <= at < @core_end) => false
     :placeholder(:digits | :number) => char is '0'..='9'
     :placeholder(:letters) => @is_letter[at]
     :placeholder(:text) => true

@@ -124,6 +124,14 @@ test "a mark is ignored only at an outer edge of the run that the pattern is par
   expect (noon.read([Token.new("noon)")], role) is not none) == (role is :whole | :last)
 }
 
+test "that goes for the marks around a pattern's own brackets too" {
+  role = each(Role.all)
+  note = Pattern.new("[<text>]")
+  expect note.read([Token.new("[a!]")], role)?.captures == ["a!"]
+  expect (note.read([Token.new("([a!]")], role) is not none) == (role is :whole | :first)
+  expect (note.read([Token.new("[a!],")], role) is not none) == (role is :whole | :last)
+}
+
 test "no other mark is ignored" {
   mark = each(`"#$%&'*+-/<=>@\^_{|}~–—«»。`.char_list())
   expect captured("<text>", "{mark}noon{mark}") == "{mark}noon{mark}"
@@ -244,12 +252,34 @@ test "so is each short word of brackets, however they pair up" {
   for word in all_words("a.()[]", each(1..=6)) { expect_backtracking(pieces, word) }
 }
 
+test "so is each one that a pattern's own brackets might read" {
+  pieces: List<Piece> = each(
+    [:square, :text, :square_end],
+    [:square, :square, :text, :square_end],
+    [:square, :text, :square_end, :square_end],
+    [:square, :square, :text, :square_end, :square_end],
+    [:round, :square, :text, :round_end, :square_end],
+    [:square, :letters, :text, :square_end],
+    [:square, :text, :letters, :square_end, :point],
+    [:square, :text, :point, :text, :square_end],
+    [:round, :text, :round, :text, :round_end],
+    [:text, :round, :text, :round_end],
+    [:round, :text, :round_end, :text],
+  )
+  for word in all_words("a.()[]", each(3..=6)) { expect_backtracking(pieces, word) }
+}
+
+test "brackets that cross are read as the model does" {
+  expect_backtracking([:round, :text, :round_end, :square_end], "(a[)])]")
+  expect captured("<text>(<text>)", "[(a]b!)") == "no match"
+}
+
 fn expect_backtracking(pieces: [Piece], word: Str) {
   source = pieces.map(piece => piece.source).join("")
   core = core_of(word)
   var expected: List<Text>? = none
   for first in 0..=core.0 {
-    expected = expected else backtrack(pieces, word, first, core)
+    expected = expected else backtrack(pieces, word, [first], core)
   }
 
   expect (source, word, reading_of(source, word)?.captures) == (source, word, expected)
@@ -290,9 +320,11 @@ fn is_pair(word: Str, first: Int, last: Int) -> Bool {
   false
 }
 
-fn backtrack(pieces: [Piece], word: Str, at: Int, core: (Int, Int)) -> List<Text>? {
-  piece = pieces.first() else return if at >= core.1 { some(List<Text>()) } else { none }
-  is_literal = piece is not :digits | :number | :letters | :text
+// Tries each way to go on, with the longest first. `cuts` has where each piece so far starts, and
+// where the last one ends.
+fn backtrack(pieces: [Piece], word: Str, cuts: [Int], core: (Int, Int)) -> List<Text>? {
+  at = cuts[cuts.size - 1]
+  piece = pieces.get(cuts.size - 1) else return captures_of(pieces, word, cuts, core)
   for end in reverse at + 1..word.size + 1 {
     taken = word[at..end]
     does_fit = match piece {
@@ -303,12 +335,32 @@ fn backtrack(pieces: [Piece], word: Str, at: Int, core: (Int, Int)) -> List<Text
       else => taken.lower_ascii() == piece.source
     }
 
-    if not does_fit or not (is_literal or (core.0 <= at and end <= core.1)) { continue }
-    rest = backtrack(pieces[1..], word, end, core) else continue
-    var captures = List<Text>()
-    if not is_literal { captures.push(taken) }
-    return captures + rest
+    if does_fit and backtrack(pieces, word, cuts + [end], core) is some(captures) {
+      return captures
+    }
   }
 
   none
+}
+
+// A reading has to cover the core. What it captures has to be all in the core, or all between a
+// pair of brackets that its literals read.
+fn captures_of(pieces: [Piece], word: Str, cuts: [Int], core: (Int, Int)) -> List<Text>? {
+  if cuts[pieces.size] < core.1 { return none }
+
+  var literals = List<Int>(), captured = List<Int>(), captures = List<Text>()
+  for index, piece in pieces {
+    if piece is :digits | :number | :letters | :text {
+      for at in cuts[index]..cuts[index + 1] { captured.push(at) }
+      captures.push(word[cuts[index]..cuts[index + 1]])
+    } else {
+      literals.push(cuts[index])
+    }
+  }
+
+  is_allowed = captured.all(at => core.0 <= at < core.1) or literals.any(first => {
+    literals.any(last => is_pair(word, first, last) and captured.all(at => first < at < last))
+  })
+
+  if is_allowed { captures } else { none }
 }

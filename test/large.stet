@@ -96,6 +96,25 @@ fn run_with_many_separators() {
   if parser.parse(phrase.repeat(200_000)).title != "" { panic("a dash was left in the title") }
 }
 
+// Each pair of the nest could be the pattern's own. Reading the word again for each would make ten
+// times the nest take a hundred times as long.
+fn run_with_deep_brackets() {
+  field = Field {
+    name: "note",
+    patterns: ["[<text>:<text>]", "[<text>]"],
+    score: 1,
+    convert: first_capture,
+  }
+
+  parser = Parser<Text>.new([field])
+
+  started = Clock.monotonic()
+  run("50,000 nested brackets", parser, "{"[".repeat(50_000)}a!{"]".repeat(50_000)}", 1)
+  between = Clock.monotonic()
+  run("500,000 nested brackets", parser, "{"[".repeat(500_000)}a!{"]".repeat(500_000)}", 1)
+  if Clock.monotonic() - between > (between - started) * 50 { panic("brackets are too slow") }
+}
+
 fn main() {
   run("an everyday line", labeled(4), "lunch with Sam {labels(3)} #work", 4)
   run("pasted text", labeled(5), "some words and a #tag {labels(5)}".repeat(20_000), 20_005)
@@ -111,4 +130,5 @@ fn main() {
   run_with_many_dismissals()
   run_with_many_hints()
   run_with_many_separators()
+  run_with_deep_brackets()
 }
