@@ -1,13 +1,16 @@
 # Notes
 
 ## Open questions
-None.
+- **Should a pattern's own brackets work in full where a word's brackets cross?** They let `<text>` take
+  ignored punctuation only if all that word's placeholders are between them, which is so anyway unless
+  brackets cross. So `<text>(<text>)` doesn't match `[(a]b!)`. Trying every pair would match it, but
+  would take quadratic time on a deep nest.
 
 ## Rules that must always hold
 1. No word of my line is used for two fields.
 2. A single-valued field is filled at most once.
-3. What I put in any of README.md's pairs of marks stays in the title, as I typed it, within the
-   limits that it gives.
+3. What I put in any of README.md's pairs of marks stays in the title, as I typed it, inner
+   quotations too, within the limits that it gives.
 4. What I dismissed stays in the title.
 5. Every word that no field took is in the title, as I typed it and in my order, and nothing else is.
 6. No other compatible set of matches scores higher than the one I get. There's no limit on the work.
@@ -30,8 +33,6 @@ None.
 - The punctuation that a match ignores is `( [ ¿ ¡` before it and `. , ; : ! ? … ) ]` after it, apart
   from a value's own brackets. No placeholder captures it, except between a pattern's own brackets. None
   of it is ignored in a word that's nothing but punctuation, so `!!` doesn't match `(!!)` or `!!,`.
-- A pattern's own brackets let `<text>` take such punctuation only if all that word's placeholders are
-  between them. That matters only where brackets cross, so `<text>(<text>)` doesn't match `[(a]b!)`.
 - A bracket that isn't ignored has to be read, so `#<text>` doesn't match `(#a)b`.
 - Quotation marks stay in the title. A word that's partly quoted counts as quoted.
 - A `"` after a digit 0 to 9 or one of `¼ ½ ¾ ⅛ ⅜ ⅝ ⅞`, and before no letter or digit, is inches, as in

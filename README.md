@@ -204,9 +204,9 @@ matches without its cue.
 
 Quotations may nest. One that's never closed runs to the end of the line, unless it began with `'` or
 `‘`. Mixed marks, as in `“…"`, don't pair. A mark that could mean two things is read by simple rules,
-which NOTES.md gives. They ask whether it's at the front of a word. That's after a space or an opening
-bracket or, if a letter or digit comes next, after a `:`, `–`, `—` or another mark that's at the front,
-as in `"Re:"the noon show" tickets"` and `»›Faust‹ lesen«`. So there are limits:
+which NOTES.md gives. Most ask whether it's at the front of a word, as it is after a space or an opening
+bracket. If a letter or digit comes next, it also is after a `:`, `–`, `—` or a mark that's at the front
+itself, as in `"Re:"the noon show" tickets"` and `»›Faust‹ lesen«`. These limits remain:
 - An apostrophe or an inch mark can end a quotation early, so a field can take `noon` from
   `'the kids' noon party'` or `"a 27" noon show"`. So can the first `‘` in `‚see ‘#1’ noon show‘`,
   since no letter or digit follows it.
@@ -303,8 +303,8 @@ what the writer meant, as the limits above show.
 ## What's only tested
 - **What one pattern reads at one place.** The proofs take that as given, so its syntax,
   placeholders, case, accents, punctuation and brackets rest on examples, and on a backtracking model of a word.
-  That includes which punctuation stops a hint. The proofs about quotes also take the list of ignored
-  punctuation as given.
+  That includes which punctuation stops a hint. The proofs about quotes also take the lists of ignored
+  punctuation and of quotation marks as given.
 - **Which single marks pair up,** as in the part of a quotation that follows a nested one, and that
   no other text between single marks is quoted. All quoting is compared with a model, on every short
   line of a few alphabets and on generated long ones, and with what a generated line's writer meant.
