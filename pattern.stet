@@ -163,15 +163,14 @@ fn Token.read_any(self, spellings: [Spelling], edges: Edges) -> Reading? {
 }
 
 // Reads the word with a pair of its brackets as the spelling's own, which lets the placeholders
-// between them take punctuation. The widest reading wins.
+// between them take punctuation.
 fn Token.read_in_brackets(self, spelling: Spelling, edges: Edges) -> Reading? {
   if @around.is_empty() { return none }
 
   first = try spelling.find_where(part => part is :placeholder(_))
   last = try spelling.find_last_where(part => part is :placeholder(_))
   (head, tail) = (spelling[..=first], spelling[last..])
-  for (start, end) in @bracketed_extents(head, tail, edges)
-      .sorted_by(((start, end)) => (start, -end)) {
+  for (start, end) in @bracketed_extents(head, tail, edges) {
     (core_start, core_end) = (start + first, end - tail.size + 1)
     takes_punctuation = core_start < @core_start or core_end > @core_end
     if core_start >= core_end or not takes_punctuation { continue }
@@ -186,7 +185,8 @@ fn Token.read_in_brackets(self, spelling: Spelling, edges: Edges) -> Reading? {
 }
 
 // Where a spelling could start and end, if a literal in its head and one in its tail read a pair of
-// brackets. The head ends with its first placeholder, and the tail starts with its last.
+// brackets, with the earliest and then the longest first. The head ends with the spelling's first
+// placeholder, and the tail starts with its last.
 //
 // For any two literals, only the outermost pair that fits is listed, or a deep nest would take
 // quadratic time. An inner pair can only fit too if both placeholders are <text>, which could take
@@ -208,7 +208,7 @@ fn Token.bracketed_extents(self, head: [Part], tail: [Part], edges: Edges) -> Li
     }
   }
 
-  extents
+  extents.sorted_by(((start, end)) => (start, -end))
 }
 
 // Whether each part could take one character from `start` on, in the core or not.
