@@ -92,7 +92,8 @@ just `a` from `(a)`.
 
 Where a pattern's literal text reads both brackets of a pair, `<text>` may capture any punctuation
 between them, so `[<text>]` captures `Yahoo!` from `[Yahoo!]`. Both rules hold only within one word, so
-`[<text> <text>]` doesn't match `[Yahoo Inc.]`.
+`[<text> <text>]` doesn't match `[Yahoo Inc.]`. Where a word's brackets cross, the pattern's pair has to be
+around all of that word's placeholders, so `<text>(<text>)` misses `[(a]b!)`.
 
 A word is read by the first of its spellings that fits, even if the converter refuses that reading.
 To have each one tried, use separate patterns: `["#<text>", "<text>"]` and not `["#<text>|<text>"]`.
