@@ -1,3 +1,5 @@
+import ./tests/helpers { outline }
+
 type Detail = amount(Int) | hour(Int) | tag(Text) | guest(Text)
 
 fn read_amount(phrase: Phrase) -> Detail? { :amount(try phrase.captures[0].to_int()) }
@@ -35,11 +37,8 @@ fn expenses() -> Parser<Detail> {
   ])
 }
 
-// Gives the title, and then each field with the words that it claimed.
-fn outline(line: Str, dismissed: [Span] = []) -> Text {
-  entry = expenses().parse(line, dismissed)
-  claimed = entry.matches.map(each => " [{each.field}: {line[each.span.start..each.span.end]}]")
-  entry.title + claimed.join("")
+fn parsed(line: Str, dismissed: [Span] = []) -> Text {
+  outline(expenses().parse(line, dismissed), line, :field)
 }
 
 test "a line gives typed values, their spans and a title" {
@@ -57,7 +56,7 @@ test "a line gives typed values, their spans and a title" {
   ]
 }
 
-test outline {
+test parsed {
   ""                        => ""
   " just  a\ttitle "        => "just a title"
   "lunch 12"                => "lunch [hour: 12]"
@@ -73,26 +72,26 @@ test outline {
 }
 
 test "a cue is claimed with its match, and settles which field gets a word" {
-  expect outline("lunch with Sam 12 at noon #work")
+  expect parsed("lunch with Sam 12 at noon #work")
     == "lunch with Sam [amount: 12] [hour: at noon] [tag: #work]"
-  expect outline("lunch 12 AT 13") == "lunch [amount: 12] [hour: AT 13]"
-  expect outline("lunch at 12 13") == "lunch [hour: at 12] [amount: 13]"
-  expect outline("lunch starting at 1 pm") == "lunch [hour: starting at 1 pm]"
-  expect outline("lunch time: 1") == "lunch [hour: time: 1]"
+  expect parsed("lunch 12 AT 13") == "lunch [amount: 12] [hour: AT 13]"
+  expect parsed("lunch at 12 13") == "lunch [hour: at 12] [amount: 13]"
+  expect parsed("lunch starting at 1 pm") == "lunch [hour: starting at 1 pm]"
+  expect parsed("lunch time: 1") == "lunch [hour: time: 1]"
 }
 
 test "a cue stays in the title unless its match comes straight after it" {
-  expect outline("eat at Joe's noon") == "eat at Joe's [hour: noon]"
-  expect outline("where it's at, noon") == "where it's at, [hour: noon]"
-  expect outline(`eat "at" noon at`) == `eat "at" at [hour: noon]`
-  expect outline(`eat at "noon"`) == `eat at "noon"`
+  expect parsed("eat at Joe's noon") == "eat at Joe's [hour: noon]"
+  expect parsed("where it's at, noon") == "where it's at, [hour: noon]"
+  expect parsed(`eat "at" noon at`) == `eat "at" at [hour: noon]`
+  expect parsed(`eat at "noon"`) == `eat at "noon"`
 }
 
 test "punctuation is ignored around a cue and its value, but not between them" {
-  expect outline("eat (at noon).") == "eat [hour: (at noon).]"
-  expect outline("eat at (noon)") == "eat at [hour: (noon)]"
-  expect outline("eat (at) noon") == "eat (at) [hour: noon]"
-  expect outline("dinner hosting [Sam]") == "dinner hosting [Sam]"
+  expect parsed("eat (at noon).") == "eat [hour: (at noon).]"
+  expect parsed("eat at (noon)") == "eat at [hour: (noon)]"
+  expect parsed("eat (at) noon") == "eat (at) [hour: noon]"
+  expect parsed("dinner hosting [Sam]") == "dinner hosting [Sam]"
 }
 
 test "a pattern can spell out the punctuation after a cue" {
@@ -110,17 +109,17 @@ test "a quotation stays in the title, though a double mark before it is still op
     `„tak” or “high noon party”`,
     `„tak" or “high noon party”`,
   )
-  expect outline(line) == line
+  expect parsed(line) == line
 }
 
 test "a single quotation goes on after one that's inside it" {
   quoted = each("'rock 'n' roll noon show'", "‘see ‘Jaws’ noon or ‘Up’ today’")
-  expect outline("{quoted} 40") == "{quoted} [amount: 40]"
+  expect parsed("{quoted} 40") == "{quoted} [amount: 40]"
 }
 
 test "a field that needs a cue matches nothing without one" {
-  expect outline("dinner hosting Sam") == "dinner [guest: hosting Sam]"
-  expect outline("dinner Sam") == "dinner Sam"
+  expect parsed("dinner hosting Sam") == "dinner [guest: hosting Sam]"
+  expect parsed("dinner Sam") == "dinner Sam"
 }
 
 fn keep_phrase(phrase: Phrase) -> Phrase? { phrase }
@@ -209,8 +208,8 @@ test "a mark that could be an apostrophe or inches is read by simple rules" {
     "‘the noon show’를",
     "l'the noon show'",
   )
-  expect outline(line) == "{line.replace(" noon", "")} [hour: noon]"
-  expect outline(`2"x4 at noon`) == `2"x4 at noon`
+  expect parsed(line) == "{line.replace(" noon", "")} [hour: noon]"
+  expect parsed(`2"x4 at noon`) == `2"x4 at noon`
 }
 
 test "marks are read by where they stand, whatever the writer meant" {
@@ -223,7 +222,7 @@ test "marks are read by where they stand, whatever the writer meant" {
     `"""a x" noon y" z"`,
     "'rock 'n' roll noon show—'tis fun'",
   )
-  expect outline(taken) == "{taken.replace(" noon", "")} [hour: noon]"
+  expect parsed(taken) == "{taken.replace(" noon", "")} [hour: noon]"
 
   kept = each(
     "»›#1‹ lesen«",
@@ -234,7 +233,7 @@ test "marks are read by where they stand, whatever the writer meant" {
     "„a ‚b’ c”",
     "«'til noon»",
   )
-  expect outline("{kept} at 5 with James'") == "{kept} at 5 with James'"
+  expect parsed("{kept} at 5 with James'") == "{kept} at 5 with James'"
 }
 
 test "a tie goes to the field that was declared first" {
@@ -263,21 +262,21 @@ test "a tie within a pattern goes to the cue that was declared first" {
 
 test "no field gets a dismissed match's words" {
   spans = expenses().parse("lunch at 12").matches.map(each => each.span)
-  expect outline("lunch at 12", spans) == "lunch at 12"
+  expect parsed("lunch at 12", spans) == "lunch at 12"
 }
 
 test "a dismissed field can be filled from other words, even the same ones" {
-  expect outline("high noon noon", [Span { start: 5, end: 9 }]) == "high noon [hour: noon]"
+  expect parsed("high noon noon", [Span { start: 5, end: 9 }]) == "high noon [hour: noon]"
 }
 
 test "dismissing part of a word keeps all of it, and the rest of the match may still count" {
-  expect outline("eat at noon", [Span { start: 5, end: 6 }]) == "eat at [hour: noon]"
+  expect parsed("eat at noon", [Span { start: 5, end: 6 }]) == "eat at [hour: noon]"
 }
 
 test "no match spans a dismissed space, though the words beside it may match separately" {
-  expect outline("eat at noon", [Span { start: 6, end: 7 }]) == "eat at [hour: noon]"
-  expect outline("tea 4 pm", [Span { start: 5, end: 6 }]) == "tea pm [hour: 4]"
-  expect outline("eat at noon ok", [Span { start: 3, end: 4 }, Span { start: 11, end: 12 }])
+  expect parsed("eat at noon", [Span { start: 6, end: 7 }]) == "eat at [hour: noon]"
+  expect parsed("tea 4 pm", [Span { start: 5, end: 6 }]) == "tea pm [hour: 4]"
+  expect parsed("eat at noon ok", [Span { start: 3, end: 4 }, Span { start: 11, end: 12 }])
     == "eat ok [hour: at noon]"
 }
 
@@ -290,15 +289,15 @@ test "dismissals may be unsorted, repeated, empty, inside a character or past th
     first,
     Span { start: 50, end: 60 },
   ]
-  expect outline("#é #b #c #d", spans) == "#é #c #d [tag: #b]"
+  expect parsed("#é #b #c #d", spans) == "#é #c #d [tag: #b]"
 }
 
 test "a dismissal follows its text as the user types" {
   dismissed = [Span { start: 5, end: 9 }]
-  expect outline("high noon", dismissed) == "high noon"
+  expect parsed("high noon", dismissed) == "high noon"
   moved =
     dismissed.filter_map(each => each.after_edit(Span { start: 0, end: 0 }, "#film see ".size))
-  expect outline("#film see high noon", moved) == "see high noon [tag: #film]"
+  expect parsed("#film see high noon", moved) == "see high noon [tag: #film]"
 }
 
 test "mistakes in the declarations are refused" {

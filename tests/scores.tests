@@ -1,6 +1,7 @@
 // How a field weighs its matches.
 
 import quickentry { Field, Hint, Parser, Phrase, Side, Span }
+import ./helpers { outline }
 
 fn read_number(phrase: Phrase) -> Int? { phrase.captures[0].to_int() }
 
@@ -8,11 +9,8 @@ fn number(score: u32) -> Field<Int> {
   Field { name: "number", patterns: ["<digits>"], score, convert: read_number }
 }
 
-// Gives the title, and then the words and the score of each match.
 fn scored(fields: [Field<Int>], line: Str, dismissed: [Span] = []) -> Text {
-  entry = Parser<Int>.new(fields).parse(line, dismissed)
-  taken = entry.matches.map(each => "[{line[each.span.start..each.span.end]} = {each.score}]")
-  entry.title + taken.join("")
+  outline(Parser<Int>.new(fields).parse(line, dismissed), line, :score)
 }
 
 fn less_ten(_phrase: Phrase, value: Int) -> Int { value - 10 }

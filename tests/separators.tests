@@ -1,6 +1,7 @@
 // Which separators the matches take.
 
 import quickentry { Field, Hint, Parser, Phrase, Span }
+import ./helpers { outline }
 
 fn read_number(phrase: Phrase) -> Int? { phrase.captures[0].to_int() }
 
@@ -8,13 +9,11 @@ fn number() -> Field<Int> {
   Field { name: "number", patterns: ["<digits>"], score: 1, convert: read_number, can_repeat: true }
 }
 
-// Gives the title, and then the text of each match's span.
-fn outline(line: Str, separators: [Text] = ["-", "|"], dismissed: [Span] = []) -> Text {
-  entry = Parser<Int>.new([number()], separators).parse(line, dismissed)
-  entry.title + entry.matches.map(each => "[{line[each.span.start..each.span.end]}]").join("")
+fn separated(line: Str, separators: [Text] = ["-", "|"], dismissed: [Span] = []) -> Text {
+  outline(Parser<Int>.new([number()], separators).parse(line, dismissed), line)
 }
 
-test outline {
+test separated {
   ""              => ""
   "- a - b -"     => "- a - b -"
   "a - 1 | 2"     => "a[- 1][| 2]"
@@ -39,32 +38,32 @@ test "there are no separators unless they're listed" {
 
 test "a separator is exactly a listed word" {
   word = each("--", "-,", "(-)", "–", "X", "e\u{301}")
-  expect outline("1 {word} a {word} 2", ["-", "x", "é", "", "a -"]) == "{word} a {word}[1][2]"
-  expect outline("1 x a é 2", ["-", "x", "é"]) == "a[1 x][é 2]"
+  expect separated("1 {word} a {word} 2", ["-", "x", "é", "", "a -"]) == "{word} a {word}[1][2]"
+  expect separated("1 x a é 2", ["-", "x", "é"]) == "a[1 x][é 2]"
 }
 
 test "a quoted separator stays in the title" {
-  expect outline(`1 "-" a "-" 2`, ["-", `"-"`]) == `"-" a "-"[1][2]`
-  expect outline("1 « a » 2", ["«", "»", "« a »"]) == "« a »[1][2]"
-  expect outline("1 «", ["«"]) == "«[1]"
-  expect outline("Home » 2", ["»"]) == "Home[» 2]"
+  expect separated(`1 "-" a "-" 2`, ["-", `"-"`]) == `"-" a "-"[1][2]`
+  expect separated("1 « a » 2", ["«", "»", "« a »"]) == "« a »[1][2]"
+  expect separated("1 «", ["«"]) == "«[1]"
+  expect separated("Home » 2", ["»"]) == "Home[» 2]"
 }
 
 test "a separator stays if it's dismissed, or the space between it and the match is" {
   at = each(2, 3)
-  expect outline("a - 1", dismissed: [Span { start: at, end: at + 1 }]) == "a -[1]"
-  expect outline("1 - a", dismissed: [Span { start: at - 1, end: at }]) == "- a[1]"
+  expect separated("a - 1", dismissed: [Span { start: at, end: at + 1 }]) == "a -[1]"
+  expect separated("1 - a", dismissed: [Span { start: at - 1, end: at }]) == "- a[1]"
 }
 
 test "a dismissed space on a separator's far side doesn't keep it" {
-  expect outline("a - 1", dismissed: [Span { start: 1, end: 2 }]) == "a[- 1]"
-  expect outline("1 - 2", dismissed: [Span { start: 3, end: 4 }]) == "[1 -][2]"
+  expect separated("a - 1", dismissed: [Span { start: 1, end: 2 }]) == "a[- 1]"
+  expect separated("1 - 2", dismissed: [Span { start: 3, end: 4 }]) == "[1 -][2]"
 }
 
 test "dismissing a match gives its separators back to the title, and not to its neighbors" {
   line = "1 | 2 | a 3"
   clicked = Parser<Int>.new([number()], ["|"]).parse(line).matches[1].span
-  expect outline(line, dismissed: [clicked]) == "| 2 | a[1][3]"
+  expect separated(line, dismissed: [clicked]) == "| 2 | a[1][3]"
 }
 
 test "a separator can be a cue, and the match takes the one before that" {
