@@ -55,51 +55,73 @@ data Rule {
 
 type Rules = List<Rule> where it.size <= 4
 
-// Most words are plain, so that there are matches to compete.
-type Marking = u8 where it <= 15
-data Typed { token: Token, is_upper: Bool, marking: Marking }
-type Line = List<Typed> where it.size <= 7
-
-fn Typed.is_quoted(self) -> Bool { @marking == 4 }
-fn Typed.is_dismissed(self) -> Bool { @marking == 5 }
-fn Typed.is_before_dismissed_space(self) -> Bool { @marking == 6 }
-fn Typed.has_bracket(self) -> Bool { @marking == 7 }
-fn Typed.has_comma(self) -> Bool { @marking == 8 }
+type Marking = plain | quoted | dismissed | before_dismissed_space | after_bracket | before_comma
+data Typed { token: Token, is_upper: Bool = false, marking: Marking = :plain }
 
 fn Typed.core(self) -> Text {
   if @is_upper { @token.upper } else { @token.lower }
 }
 
 fn Typed.text(self) -> Text {
-  if @is_quoted() { return "\"{@core()}\"" }
-  if @has_bracket() { return "({@core()}" }
-  if @has_comma() { "{@core()}," } else { @core() }
+  match @marking {
+    :quoted => "\"{@core()}\""
+    :after_bracket => "({@core()}"
+    :before_comma => "{@core()},"
+    :plain | :dismissed | :before_dismissed_space => @core()
+  }
+}
+
+// A generated word rolls for its marking. Most come out plain, so that there are matches to
+// compete.
+type Roll = u8 where it <= 15
+data Draw { token: Token, is_upper: Bool, roll: Roll }
+type Draws = List<Draw> where it.size <= 7
+
+table marking_of(roll: Roll) -> Marking {
+  4    => :quoted
+  5    => :dismissed
+  6    => :before_dismissed_space
+  7    => :after_bracket
+  8    => :before_comma
+  else => :plain
+}
+
+fn line_of(draws: [Draw]) -> List<Typed> {
+  draws.map(draw => Typed {
+    token: draw.token,
+    is_upper: draw.is_upper,
+    marking: marking_of(draw.roll),
+  })
+}
+
+// Every list of just `size` of the choices.
+fn all_lists<T: Copy + Owned>(choices: [T], size: Size) -> List<List<T>> {
+  List.filled_by(choices.size.pow(size), digits => {
+    List.filled_by(size, at => choices[digits / choices.size.pow(at) % choices.size])
+  })
 }
 
 // A rule's claim on the words from `first` up to `end`.
 data Pick { rule: Size, first: Size, end: Size, score: i128, phrase: Phrase }
 
-test "the parser gives the first of the best readings" (rules: Rules, line: Line) {
-  expect_model(rules, line)
+test "the parser gives the first of the best readings" (rules: Rules, draws: Draws) {
+  expect_model(rules, line_of(draws))
 }
 
 // Any word may be listed, so separators are also read by patterns, cues and hints.
-test "the matches of that reading take separators as the model does" (rules: Rules, line: Line) {
-  expect_model(rules, line, each(["a"], ["BÉ", "12", "a,"], ["a", "A", "bé", `"a"`]))
+test "the chosen matches take separators as the model does" (rules: Rules, draws: Draws) {
+  expect_model(rules, line_of(draws), each(["a"], ["BÉ", "12", "a,"], ["a", "A", "bé", `"a"`]))
 }
 
 // A generated line seldom has several matches among separators, so these are all tried.
 test "each short line of values, separators and other words is read as the model does" {
-  expect_each_line(
-    each(1..=7),
-    Token.all.map(token => Typed { token, is_upper: false, marking: 0 }),
-  )
+  expect_each_line(each(1..=7), Token.all.map(token => Typed { token }))
 }
 
-test "so is each shorter one whose words may be quoted or dismissed" {
+test "each short line of quoted or dismissed values and separators is read as the model does" {
   var words = List<Typed>()
-  for marking in u8(3)..=6 {
-    for token in [Token.a, Token.number] { words.push(Typed { token, is_upper: false, marking }) }
+  for marking in [Marking.plain, :quoted, :dismissed, :before_dismissed_space] {
+    for token in [Token.a, Token.number] { words.push(Typed { token, marking }) }
   }
 
   expect_each_line(each(1..=4), words)
@@ -108,22 +130,18 @@ test "so is each shorter one whose words may be quoted or dismissed" {
 // Unlike the model, this knows no rules for separators.
 test "separators change no value or score, whichever matches are dismissed in turn" (
   rules: Rules,
-  line: Line,
+  draws: Draws,
   clicks: List<Size>,
 ) {
-  expect_same_values(rules, line, clicks)
+  expect_same_values(rules, line_of(draws), clicks)
 }
 
-test "nor do they in any short line, if patterns and cues read them on either side" {
+test "separators that patterns and cues read change no value or score in any short line" {
   patterns: Patterns = each([[:number]], [[:number], [:a, :number]], [[:b], [:number, :a]])
   cueing: Cueing = each(:no_cue, :optional([[:a]]), :needed([[:a]]))
   rule = Rule { ..number_rule(), patterns, cueing, can_repeat: each(false, true) }
   size = each(1..=6)
-  for digits in 0..3.pow(size) {
-    line = List.filled_by(size, at => {
-      Typed { token: Token.all[digits / 3.pow(at) % 3], is_upper: false, marking: 0 }
-    })
-
+  for line in all_lists(Token.all.map(token => Typed { token }), size) {
     expect_model([rule], line, ["a"])
     for click in 0..2 { expect_same_values([rule], line, List.filled(size, click)) }
   }
@@ -161,14 +179,12 @@ fn number_rule() -> Rule {
 }
 
 fn expect_each_line(size: Size, words: [Typed]) {
-  for digits in 0..words.size.pow(size) {
-    line = List.filled_by(size, at => words[digits / words.size.pow(at) % words.size])
-    expect_model([number_rule()], line, ["a", `"a"`])
-  }
+  for line in all_lists(words, size) { expect_model([number_rule()], line, ["a", `"a"`]) }
 }
 
 // Alone and repeatable, a field has no rival to hide a match that it missed or made up.
-test "a lone field matches each stretch of a line as the model does" (rule: Rule, line: Line) {
+test "a lone field matches each stretch of a line as the model does" (rule: Rule, draws: Draws) {
+  line = line_of(draws)
   for end in 1..=line.size {
     for first in 0..end {
       expect_model([Rule { ..rule, can_repeat: true }], line[first..end])
@@ -179,13 +195,7 @@ test "a lone field matches each stretch of a line as the model does" (rule: Rule
 // A generated hint seldom has a cue and a value beside it, so these are all tried.
 test "hints weigh a value as the model does, however the words around it are marked" {
   rule = Rule {
-    patterns: [[:number]],
-    cueing: :optional([[:b]]),
-    score: 1,
-    cue_score: 1,
-    can_repeat: true,
-    refusal: :nothing,
-    rating: :unrated,
+    ..number_rule(),
     clues: [
       Clue { slots: [:a], side: :before, points: 3 },
       Clue { slots: [:letters], side: :before, points: -2 },
@@ -194,11 +204,8 @@ test "hints weigh a value as the model does, however the words around it are mar
   }
 
   tokens: List<Token> = [:a, each(Token.all), :number, :a]
-  for markings in 0..6.pow(tokens.size) {
-    line = List.filled_by(tokens.size, at => {
-      Typed { token: tokens[at], is_upper: false, marking: u8(3 + markings / 6.pow(at) % 6) }
-    })
-
+  for markings in all_lists(Marking.all, tokens.size) {
+    line = List.filled_by(tokens.size, at => Typed { token: tokens[at], marking: markings[at] })
     expect_model([rule], line)
   }
 }
@@ -208,8 +215,8 @@ fn expect_model(rules: [Rule], line: [Typed], separators: [Text] = []) {
   for word in line {
     span = Span { start: text.size, end: text.size + word.text().size }
     spans.push(span)
-    if word.is_dismissed() { dismissed.push(span) }
-    if word.is_before_dismissed_space() {
+    if word.marking is :dismissed { dismissed.push(span) }
+    if word.marking is :before_dismissed_space {
       dismissed.push(Span { start: span.end, end: span.end + 1 })
     }
 
@@ -241,7 +248,7 @@ fn with_separators(chosen: [Pick], rules: [Rule], line: [Typed], separators: [Te
   for at in title_places(chosen, line) {
     owner = chosen.find_where(pick => pick.first == at + 1) else continue
     if is_needed(at, chosen[owner], rules, line) { continue }
-    if is_separator(line[at], separators) and not line[at].is_before_dismissed_space() {
+    if is_separator(line[at], separators) and line[at].marking is not :before_dismissed_space {
       picks[owner].first = at
     }
   }
@@ -250,7 +257,7 @@ fn with_separators(chosen: [Pick], rules: [Rule], line: [Typed], separators: [Te
     at = title_places(picks, line).first() else return picks
     owner = chosen.find_where(pick => pick.end == at) else return picks
     if is_needed(at, chosen[owner], rules, line) { return picks }
-    if not is_separator(line[at], separators) or line[at - 1].is_before_dismissed_space() {
+    if not is_separator(line[at], separators) or line[at - 1].marking is :before_dismissed_space {
       return picks
     }
 
@@ -273,7 +280,7 @@ fn is_needed(at: Size, pick: Pick, rules: [Rule], line: [Typed]) -> Bool {
 }
 
 fn is_separator(word: Typed, separators: [Text]) -> Bool {
-  separators.has(word.text()) and not word.is_quoted() and not word.is_dismissed()
+  separators.has(word.text()) and word.marking is not :quoted | :dismissed
 }
 
 fn as_field(index: Size, rule: Rule) -> Field<Phrase> {
@@ -387,16 +394,16 @@ fn spells(slots: [Slot], words: [Typed]) -> Bool { phrase_for(0, [], slots, word
 
 // Whether no word is quoted, and there's no punctuation between two of them.
 fn is_unbroken(words: [Typed]) -> Bool {
-  not words.any(word => word.is_quoted())
-    and not words[1..].any(word => word.has_bracket())
-    and not words[..words.size - 1].any(word => word.has_comma())
+  not words.any(word => word.marking is :quoted)
+    and not words[1..].any(word => word.marking is :after_bracket)
+    and not words[..words.size - 1].any(word => word.marking is :before_comma)
 }
 
 // Each way in which the rule matches exactly these words, in the order that it declares them.
 fn phrases_for(rule: Rule, words: [Typed]) -> List<Phrase> {
   var phrases = List<Phrase>()
-  if not is_unbroken(words) or words.any(word => word.is_dismissed()) { return phrases }
-  if words[..words.size - 1].any(word => word.is_before_dismissed_space()) { return phrases }
+  if not is_unbroken(words) or words.any(word => word.marking is :dismissed) { return phrases }
+  if words[..words.size - 1].any(word => word.marking is :before_dismissed_space) { return phrases }
 
   var cues: List<List<Slot>> = rule.cues().map(cue => copy cue[..])
   if rule.cueing is not :needed(_) { cues.push([]) }
