@@ -51,7 +51,7 @@ test "a bracket stays if its partner is in the value, and so does what's between
   expect captured("<text>", "¡(¿a?)b!") == "(¿a?)b"
 }
 
-test "any other bracket at the end of a word is still ignored" {
+test "a bracket at the end of a word is ignored if it has no partner in the value" {
   expect captured("<text>", each("(a)", "[(a)]", "(a", "a)", "(a]")) == "a"
   expect captured("#<text>", "#f(x]") == "f(x"
 }
@@ -65,7 +65,7 @@ test "between a pattern's own brackets, <text> takes any punctuation" {
   expect captured("(<text>)", each("(U.S.)", "(U.S.))")) == "U.S."
 }
 
-test "that takes both brackets of one pair, in one word" {
+test "a pattern's own brackets have to be one pair, in one word" {
   expect captured("[<text>]", "[a]]") == "a"
   expect captured(each("<text>", "[<text>"), "[Yahoo!]") == "Yahoo"
   expect captured("[<text>)", "[Yahoo!)") == "no match"
@@ -124,7 +124,7 @@ test "a mark is ignored only at an outer edge of the run that the pattern is par
   expect (noon.read([Token.new("noon)")], role) is not none) == (role is :whole | :last)
 }
 
-test "that goes for the marks around a pattern's own brackets too" {
+test "a mark around a pattern's own brackets is ignored only at an outer edge of the run" {
   role = each(Role.all)
   note = Pattern.new("[<text>]")
   expect note.read([Token.new("[a!]")], role)?.captures == ["a!"]
@@ -247,12 +247,12 @@ test "each short word is read as plain backtracking reads it" {
   }
 }
 
-test "so is each short word of brackets, however they pair up" {
+test "each short word of brackets is read as backtracking reads it, however they pair up" {
   pieces: List<Piece> = each([:text], [:a, :text], [:round, :text], [:text, :square_end])
   for word in all_words("a.()[]", each(1..=6)) { expect_backtracking(pieces, word) }
 }
 
-test "so is each one that a pattern's own brackets might read" {
+test "a pattern with its own brackets reads each short word as backtracking does" {
   pieces: List<Piece> = each(
     [:square, :text, :square_end],
     [:square, :square, :text, :square_end],

@@ -204,7 +204,7 @@ test "what a writer quotes is quoted, however it's nested and whatever came befo
   expect_as_meant(steps)
 }
 
-test "that holds for each pair inside each other, however the inner one begins" {
+test "each pair of marks quotes inside each other pair, however the inner one begins" {
   (outer, inner) = (each(Pair.all), each(Pair.all))
   expect_as_meant([:open_two(outer, inner), :close(:plain), :word, :close(:plain), :word])
   for start in Start.all {

@@ -121,7 +121,7 @@ test "an amount may have commas between its thousands" {
   expect on_a_thursday("rent $1,234.50") == ["title   rent", "amount  1234.50    <- $1,234.50"]
 }
 
-test "a number with any other comma is no amount" {
+test "a number with a comma that doesn't group thousands is no amount" {
   typed = each(
     "1,20",
     "0,125",
@@ -193,7 +193,7 @@ test "a hint looks past the amount's cue, even one that's dismissed" {
   expect scored("room for $80", [Span { start: 5, end: 8 }]) == "room for[80.00 = 1]"
 }
 
-test "the word after a number counts too, and stays in the title" {
+test "the word after a number changes its score, and stays in the title" {
   expect scored("4 coffees 18 total") == "4 coffees total[18.00 = 4]"
   expect scored("room $90 total") == "room total[90.00 = 3]"
   expect scored("dinner for 4 people") == "dinner for 4 people"
@@ -225,14 +225,14 @@ test "a match takes the separator after it that would begin the title" {
   expect spanned("- friday -") == "[2027-01-08 = 4]<- friday ->"
 }
 
-test "any other separator stays in the title" {
+test "a doubled, trailing or lone separator stays in the title" {
   expect spanned("gym - - friday") == "gym -[2027-01-08 = 4]<- friday>"
   expect spanned("friday - - gym") == "- gym[2027-01-08 = 4]<friday ->"
   expect spanned("gym friday -") == "gym -[2027-01-08 = 4]<friday>"
   expect spanned("- eggs - milk") == "- eggs - milk"
 }
 
-test "other punctuation is no separator" {
+test "a double dash or a comma is no separator" {
   expect spanned("gym -- friday") == "gym --[2027-01-08 = 4]<friday>"
   expect spanned("buy milk, friday") == "buy milk,[2027-01-08 = 4]<friday>"
 }
@@ -260,7 +260,7 @@ test "12 noon and 12 midnight are times" {
   expect scored("flight at 12 midnight") == "flight[0:00 = 4]"
 }
 
-test "any other number beside those words is still an amount, with the same score" {
+test "a number that makes no time with pm, noon or midnight is an amount, with its usual score" {
   expect scored("haircut $20 pm") == "haircut pm[20.00 = 5]"
   expect scored("gym $7.30 pm for 12 months") == "gym pm for 12 months[7.30 = 5]"
   expect scored("2 x 18.50 pm") == "2 x pm[18.50 = 4]"
