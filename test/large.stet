@@ -1,6 +1,6 @@
 // Parses lines far larger than anyone would type, and checks each answer's size.
 
-import quickentry { Field, Hint, Parser, Phrase, Side, Span }
+import quickentry { Field, FieldError, Hint, Parser, Phrase, Side, Span }
 
 fn first_capture(phrase: Phrase) -> Text? { phrase.captures[0] }
 
@@ -48,6 +48,12 @@ fn hinted() -> Parser<Text> {
   ])
 }
 
+// A note in the pattern's own brackets. Its first pattern reads a whole word before it fails.
+fn bracketed() -> Parser<Text> {
+  patterns: List<Text> = ["[<text>:<text>]", "[<text>]"]
+  Parser<Text>.new([Field { name: "note", patterns, score: 1, convert: first_capture }])
+}
+
 fn labels(count: Size) -> Text { List.filled_by(count, index => "f{index}:x ").join("") }
 
 fn run(case: Str, parser: Parser<Text>, line: Str, match_count: Size, dismissed: [Span] = []) {
@@ -57,62 +63,45 @@ fn run(case: Str, parser: Parser<Text>, line: Str, match_count: Size, dismissed:
   if found != match_count { panic("{case}: {found} matches, and not {match_count}") }
 }
 
-// Dismissing half of the matches should save time. Comparing each match with each dismissal would
-// take some hundred times as long, so the limit leaves plenty of room for a busy machine.
-fn run_with_many_dismissals() {
-  line = "#a #b ".repeat(150_000)
-  dismissed = List.filled_by(150_000, index => Span { start: 6 * index, end: 6 * index + 2 })
-
+// Panics if `work` takes more than `factor` times as long for the large count as for the small one.
+// The mistakes that this looks for would take a hundred times as long, so each factor leaves room
+// for a busy machine.
+fn limit_slowdown(factor: Int, small: Size, large: Size, work: fn(Size) fails FieldError) {
   started = Clock.monotonic()
-  run("300,000 tags", labeled(0), line, 300_000)
+  work(small)
   between = Clock.monotonic()
-  run("300,000 tags, half of them dismissed", labeled(0), line, 150_000, dismissed.reversed())
-  if Clock.monotonic() - between > (between - started) * 10 { panic("dismissals are too slow") }
-}
-
-// Ten times the line should take ten times as long. Looking through it for each match's hints would
-// take a hundred times.
-fn run_with_many_hints() {
-  phrase = "table for 2 lunch for 3 "
-
-  started = Clock.monotonic()
-  run("10,000 hinted numbers", hinted(), phrase.repeat(5000), 5000)
-  between = Clock.monotonic()
-  run("100,000 hinted numbers", hinted(), phrase.repeat(50_000), 50_000)
-  if Clock.monotonic() - between > (between - started) * 50 { panic("hints are too slow") }
-}
-
-// The tags take every dash, so the front of the title moves past each of them in turn. Looking for
-// it from the start each time would make ten times the line take a hundred times as long.
-fn run_with_many_separators() {
-  parser = labeled(0, ["-"])
-  phrase = "- #a - "
-
-  started = Clock.monotonic()
-  run("20,000 tags between dashes", parser, phrase.repeat(20_000), 20_000)
-  between = Clock.monotonic()
-  run("200,000 tags between dashes", parser, phrase.repeat(200_000), 200_000)
-  if Clock.monotonic() - between > (between - started) * 50 { panic("separators are too slow") }
-  if parser.parse(phrase.repeat(200_000)).title != "" { panic("a dash was left in the title") }
-}
-
-// Each pair of the nest could be the pattern's own. Reading the word again for each would make ten
-// times the nest take a hundred times as long.
-fn run_with_deep_brackets() {
-  field = Field {
-    name: "note",
-    patterns: ["[<text>:<text>]", "[<text>]"],
-    score: 1,
-    convert: first_capture,
+  work(large)
+  if Clock.monotonic() - between > (between - started) * factor {
+    panic("the last case took over {factor} times as long as the one before it")
   }
+}
 
-  parser = Parser<Text>.new([field])
+fn check_growth() {
+  // No match should be compared with each dismissal.
+  limit_slowdown(10, small: 0, large: 150_000, work: count => {
+    dismissed = List.filled_by(count, index => Span { start: 6 * index, end: 6 * index + 2 })
+    line = "#a #b ".repeat(150_000)
+    run("{count} dismissed tags", labeled(0), line, 300_000 - count, dismissed.reversed())
+  })
 
-  started = Clock.monotonic()
-  run("50,000 nested brackets", parser, "{"[".repeat(50_000)}a!{"]".repeat(50_000)}", 1)
-  between = Clock.monotonic()
-  run("500,000 nested brackets", parser, "{"[".repeat(500_000)}a!{"]".repeat(500_000)}", 1)
-  if Clock.monotonic() - between > (between - started) * 50 { panic("brackets are too slow") }
+  // No match should look through the whole line for its hints.
+  limit_slowdown(50, small: 5000, large: 50_000, work: count => {
+    run("{2 * count} hinted numbers", hinted(), "table for 2 lunch for 3 ".repeat(count), count)
+  })
+
+  // The tags take every dash, so the front of the title moves past each of them in turn. It
+  // shouldn't be looked for from the start each time.
+  (dashed, phrase) = (labeled(0, ["-"]), "- #a - ")
+  limit_slowdown(50, small: 20_000, large: 200_000, work: count => {
+    run("{count} tags between dashes", dashed, phrase.repeat(count), count)
+  })
+
+  if dashed.parse(phrase.repeat(200_000)).title != "" { panic("a dash was left in the title") }
+
+  // Each pair of the nest could be the pattern's own. The word shouldn't be read again for each.
+  limit_slowdown(50, small: 50_000, large: 500_000, work: count => {
+    run("{count} nested brackets", bracketed(), "{"[".repeat(count)}a!{"]".repeat(count)}", 1)
+  })
 }
 
 fn main() {
@@ -127,8 +116,5 @@ fn main() {
   run("5 rivals for 10,000 numbers", rivals(5), "1 ".repeat(10_000), 5)
   run("12 rivals for 20 numbers", rivals(12), "1 ".repeat(20), 12)
   run("a hint that reads one long word", hinted(), "1 {"a".repeat(1_000_000)} 2", 2)
-  run_with_many_dismissals()
-  run_with_many_hints()
-  run_with_many_separators()
-  run_with_deep_brackets()
+  check_growth()
 }
