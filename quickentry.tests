@@ -1,4 +1,4 @@
-import ./tests/helpers { outline }
+import ./tests/helpers { keep_phrase, outline, plain }
 
 type Detail = amount(Int) | hour(Int) | tag(Text) | guest(Text)
 
@@ -100,29 +100,10 @@ test "a pattern can spell out the punctuation after a cue" {
     == [Phrase { pattern: 0, cue: ["in"], words: ["(12)"], captures: ["12"] }]
 }
 
-test "a quotation stays in the title, though a double mark before it is still open" {
-  line = each(
-    `2"x4 for "high noon party"`,
-    `½" bolt for ("high noon party")`,
-    `½"x2 bolt for ("high noon party")`,
-    `"see "high noon today" again"`,
-    `„tak” or “high noon party”`,
-    `„tak" or “high noon party”`,
-  )
-  expect parsed(line) == line
-}
-
-test "a single quotation goes on after one that's inside it" {
-  quoted = each("'rock 'n' roll noon show'", "‘see ‘Jaws’ noon or ‘Up’ today’")
-  expect parsed("{quoted} 40") == "{quoted} [amount: 40]"
-}
-
 test "a field that needs a cue matches nothing without one" {
   expect parsed("dinner hosting Sam") == "dinner [guest: hosting Sam]"
   expect parsed("dinner Sam") == "dinner Sam"
 }
-
-fn keep_phrase(phrase: Phrase) -> Phrase? { phrase }
 
 test "a converter is told the pattern, the cue, the words and the captures" {
   due = Field {
@@ -139,10 +120,6 @@ test "a converter is told the pattern, the cue, the words and the captures" {
   expect found.value
     == Phrase { pattern: 1, cue: ["due", "by"], words: ["next", "friday"], captures: ["Friday"] }
   expect found.score == 7
-}
-
-fn plain(name: Str, patterns: [Text]) -> Field<Phrase> {
-  Field { name, patterns, score: 1, convert: keep_phrase }
 }
 
 fn phrases(field: Field<Phrase>, line: Str) -> List<Phrase> {
@@ -197,43 +174,6 @@ test "case follows no one language, so a pattern lists both spellings" {
   (word, other, typed) = each(("yarın", "yarin", "YARIN"), ("dreißig", "dreissig", "DREISSIG"))
   expect phrases(plain("word", [word]), typed) == []
   expect phrases(plain("word", ["{word}|{other}"]), typed).size == 1
-}
-
-test "a mark that could be an apostrophe or inches is read by simple rules" {
-  line = each(
-    "'the kids' noon party'",
-    `"a 27" noon show"`,
-    `2"#1 noon x"`,
-    "’the noon show’",
-    "‘the noon show’를",
-    "l'the noon show'",
-  )
-  expect parsed(line) == "{line.replace(" noon", "")} [hour: noon]"
-  expect parsed(`2"x4 at noon`) == `2"x4 at noon`
-}
-
-test "marks are read by where they stand, whatever the writer meant" {
-  taken = each(
-    "‚see ‘#1’ noon show‘",
-    "see-”the noon show”",
-    "» the noon show «",
-    `"Re:"#1 noon x" y"`,
-    `"Re-"the noon show" y"`,
-    `"""a x" noon y" z"`,
-    "'rock 'n' roll noon show—'tis fun'",
-  )
-  expect parsed(taken) == "{taken.replace(" noon", "")} [hour: noon]"
-
-  kept = each(
-    "»›#1‹ lesen«",
-    `"Re:"x`,
-    `""x`,
-    "« a »-b",
-    "« il dit « oui »»",
-    "„a ‚b’ c”",
-    "«'til noon»",
-  )
-  expect parsed("{kept} at 5 with James'") == "{kept} at 5 with James'"
 }
 
 test "a tie goes to the field that was declared first" {

@@ -1,4 +1,137 @@
+// The rules for quotation marks. First come whole lines as a user sees them, and README.md's
+// limits. Then come the characters that are quoted, by example, by a model and by what a writer
+// meant.
+
+import ./quickentry { Field, Parser, Phrase }
+import ./tests/helpers { outline, plain }
 import ./tests/quote_model { Pair, model }
+
+fn parsed(line: Str) -> Text {
+  parser = Parser<Phrase>.new([
+    Field { ..plain("hour", ["noon|5"]), cues: ["at"] },
+    plain("day", ["friday|tomorrow"]),
+    plain("amount", ["<digits>|$<digits>"]),
+    plain("tag", ["#<text>"]),
+  ])
+
+  outline(parser.parse(line), line, :field)
+}
+
+// No field takes anything from the text, and the line is read on after it.
+fn expect_closed(text: Str) {
+  expect parsed("{text} at 5") == "{text} [hour: at 5]"
+  expect parsed("{text} friday") == "{text} [day: friday]"
+}
+
+test "other languages' marks keep their words in the title" {
+  (opening, closing) =
+    each(("”", "”"), ("»", "«"), ("‚", "‘"), ("‹", "›"), ("›", "‹"), ("『", "』"), ("„", "“"))
+  expect_closed("see {opening}the noon show{closing}")
+}
+
+test "the line is read on after a Polish quotation" { expect_closed("see „the noon show”") }
+
+test "quotations nest, and keep their apostrophes and their spacing" {
+  expect_closed(
+    each(
+      "”see ”the noon show” today again”",
+      "»see «the noon show» today again«",
+      "‚geht‘s noon los‘",
+      "see « the  noon show »,",
+    )
+  )
+}
+
+test "a quotation may open just after a colon, a dash or another opening mark" {
+  expect_closed(
+    each(
+      `read ""The Noon Show" review"`,
+      `reply "Re:"the noon show" tickets"`,
+      `"Sam said—"high noon show" is good"`,
+      "read „“The Noon Show” review“",
+      "reply 'Re:'Jaws' at noon again'",
+      "see:”the noon show”",
+      "»›Faust‹ lesen«",
+    )
+  )
+}
+
+test "a mark closes a quotation wherever it isn't at the front of a word" {
+  expect_closed(each(`say ""`, `type "Re:"`, `"a "Re:""`, `"wait—"`, `"Jaws"s`, "“你好。”然后"))
+}
+
+test "a mark between a colon and a letter leaves its quotation open" {
+  expect parsed(`"Re:"x friday`) == `"Re:"x friday`
+}
+
+test "a quotation that's never closed runs to the end of the line" {
+  line = each("see »the noon show at 5", `see “the noon show" at 5`)
+  expect parsed(line) == line
+}
+
+test "an arrow or an inch mark opens no quotation" {
+  expect parsed("Home » Settings › Mail 27” tomorrow")
+    == "Home » Settings › Mail 27” [day: tomorrow]"
+}
+
+test "a mark after a fraction is inches, or the end of a quotation" {
+  expect parsed(`buy ½" pipe tomorrow $3`) == `buy ½" pipe [day: tomorrow] [amount: $3]`
+  expect_closed(`see "noon 8½"`)
+}
+
+test "a quotation stays in the title, though a double mark before it is still open" {
+  line = each(
+    `2"x4 for "high noon party"`,
+    `½" bolt for ("high noon party")`,
+    `½"x2 bolt for ("high noon party")`,
+    `"see "high noon today" again"`,
+    `„tak” or “high noon party”`,
+    `„tak" or “high noon party”`,
+  )
+  expect parsed(line) == line
+}
+
+test "a single quotation goes on after one that's inside it" {
+  quoted = each("'rock 'n' roll noon show'", "‘see ‘Jaws’ noon or ‘Up’ today’")
+  expect parsed("{quoted} 40") == "{quoted} [amount: 40]"
+}
+
+test "a mark that could be an apostrophe or inches is read by simple rules" {
+  line = each(
+    "'the kids' noon party'",
+    `"a 27" noon show"`,
+    `2"#1 noon x"`,
+    "’the noon show’",
+    "‘the noon show’를",
+    "l'the noon show'",
+  )
+  expect parsed(line) == "{line.replace(" noon", "")} [hour: noon]"
+  expect parsed(`2"x4 at noon`) == `2"x4 at noon`
+}
+
+test "marks are read by where they stand, whatever the writer meant" {
+  taken = each(
+    "‚see ‘#1’ noon show‘",
+    "see-”the noon show”",
+    "» the noon show «",
+    `"Re:"#1 noon x" y"`,
+    `"Re-"the noon show" y"`,
+    `"""a x" noon y" z"`,
+    "'rock 'n' roll noon show—'tis fun'",
+  )
+  expect parsed(taken) == "{taken.replace(" noon", "")} [hour: noon]"
+
+  kept = each(
+    "»›#1‹ lesen«",
+    `"Re:"x`,
+    `""x`,
+    "« a »-b",
+    "« il dit « oui »»",
+    "„a ‚b’ c”",
+    "«'til noon»",
+  )
+  expect parsed("{kept} at 5 with James'") == "{kept} at 5 with James'"
+}
 
 // Shows each quoted character as a #, and each other one as a dot.
 fn mask(line: Str) -> Text {
@@ -40,6 +173,34 @@ test mask {
   `٩'s a' b`    => "........"
   `'a '90 b' c` => "#########.."
   `’a b’ ‘c d‘` => "..........."
+}
+
+test "a double quotation runs to its own closing mark" {
+  expect mask("“a “b” c” d") == "#########.."
+  expect mask(`“a "b c" d” e`) == "###########.."
+  expect mask("„a b“ «c d» 「e f」 g") == "#####.#####.#####.."
+}
+
+test "a mark after a number is inches, unless it closes a quotation or a letter follows" {
+  expect mask(`27" screen, 27” too`) == "..................."
+  expect mask(`"room 27" today`) == "#########......"
+  expect mask(`2"a b" c`) == ".#####.."
+}
+
+test "an apostrophe in a word neither opens nor closes a quotation" {
+  expect mask("'Sam's big day', ‘a b’ c") == "###############..#####.."
+  expect mask("Sam's and James' 'til six") == "........................."
+}
+
+test "an apostrophe before a quotation doesn't cut it short" {
+  expect mask("'til '#1 at noon' ok") == "#################..."
+  expect mask("' a b ' c 'd'") == "#######...###"
+}
+
+test "an apostrophe after an accent opens nothing, however the accent was typed" {
+  line = "{each("café", "cafe\u{301}", "हिंदी")}'s or James' tea"
+  expect mask(line) == ".".repeat(line.char_count())
+  expect mask("❤\u{fe0f}'a b'") == "..#####"
 }
 
 test "the mark that ends a nest of quotations doesn't begin another" {

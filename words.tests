@@ -13,25 +13,6 @@ test outline {
   `see:"a b", c`              => `[see:"a b",]|c`
   `"a" b "c"`                 => `["a"]|b|["c"]`
   `a "still typing `          => `a|["still typing]`
-  `“a “b” c” d`               => `[“a “b” c”]|d`
-  `“a "b c" d” e`             => `[“a "b c" d”]|e`
-  `„a b“ «c d» 「e f」 g`     => `[„a b“]|[«c d»]|[「e f」]|g`
-  `27" screen, 27” too`       => `27"|screen,|27”|too`
-  `"room 27" today`           => `["room 27"]|today`
-  `2"a b" c`                  => `[2"a b"]|c`
-  `'Sam's big day', ‘a b’ c`  => `['Sam's big day',]|[‘a b’]|c`
-  `Sam's and James' 'til six` => `Sam's|and|James'|'til|six`
-}
-
-test "an apostrophe before a quotation doesn't cut it short" {
-  expect outline("'til '#1 at noon' ok") == "['til '#1 at noon']|ok"
-  expect outline("' a b ' c 'd'") == "[' a b ']|c|['d']"
-}
-
-test "an apostrophe after an accent opens nothing, however the accent was typed" {
-  word = each("café", "cafe\u{301}", "हिंदी")
-  expect outline("{word}'s or James' tea") == "{word}'s|or|James'|tea"
-  expect outline("❤\u{fe0f}'a b'") == "[❤\u{fe0f}'a b']"
 }
 
 test "spans count bytes" {

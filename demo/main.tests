@@ -29,71 +29,6 @@ test "a dismissed time goes back to the title" {
     == ["title   watch high noon", "day     2027-01-08 <- on friday"]
 }
 
-fn expect_at_five(title: Str) {
-  expect on_a_thursday("{title} at 5") == ["title   {title}", "time    5:00       <- at 5"]
-}
-
-test "other languages' marks keep their words in the title" {
-  (opening, closing) =
-    each(("”", "”"), ("»", "«"), ("‚", "‘"), ("‹", "›"), ("›", "‹"), ("『", "』"), ("„", "“"))
-  expect_at_five("see {opening}the noon show{closing}")
-}
-
-test "the line is read on after a Polish quotation" { expect_at_five("see „the noon show”") }
-
-test "quotations nest, and keep their apostrophes and their spacing" {
-  expect_at_five(
-    each(
-      "”see ”the noon show” today again”",
-      "»see «the noon show» today again«",
-      "‚geht‘s noon los‘",
-      "see « the  noon show »,",
-    )
-  )
-}
-
-fn expect_on_friday(title: Str) {
-  expect on_a_thursday("{title} friday") == ["title   {title}", "day     2027-01-08 <- friday"]
-}
-
-test "a quotation may open just after a colon, a dash or another opening mark" {
-  expect_on_friday(
-    each(
-      `read ""The Noon Show" review"`,
-      `reply "Re:"the noon show" tickets"`,
-      `"Sam said—"high noon show" is good"`,
-      "read „“The Noon Show” review“",
-      "reply 'Re:'Jaws' at noon again'",
-      "see:”the noon show”",
-      "»›Faust‹ lesen«",
-    )
-  )
-}
-
-test "a mark there still closes one if no letter or digit follows, as it does elsewhere" {
-  expect_on_friday(each(`say ""`, `type "Re:"`, `"a "Re:""`, `"wait—"`, `"Jaws"s`, "“你好。”然后"))
-}
-
-test "a mark between a colon and a letter leaves its quotation open" {
-  expect on_a_thursday(`"Re:"x friday`) == [`title   "Re:"x friday`]
-}
-
-test "a quotation that's never closed runs to the end of the line" {
-  line = each("see »the noon show at 5", `see “the noon show" at 5`)
-  expect on_a_thursday(line) == ["title   {line}"]
-}
-
-test "an arrow or an inch mark opens no quotation" {
-  expect on_a_thursday("Home » Settings › Mail 27” tomorrow")
-    == ["title   Home » Settings › Mail 27”", "day     2027-01-08 <- tomorrow"]
-}
-
-test "a mark after a fraction is inches, or the end of a quotation" {
-  expect on_a_thursday(`buy ½" pipe tomorrow $3`)
-    == [`title   buy ½" pipe`, "day     2027-01-08 <- tomorrow", "amount  3.00       <- $3"]
-  expect_at_five(`see "noon 8½"`)
-}
-
 test "a time isn't made of a score, and p.m. isn't the morning" {
   expect on_a_thursday("won 3:2") == ["title   won 3:2"]
   expect on_a_thursday("call 7:30 p.m.") == ["title   call", "time    19:30      <- 7:30 p.m."]

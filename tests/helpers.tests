@@ -1,6 +1,13 @@
 // What the tests of whole lines share.
 
-import quickentry { Entry }
+import quickentry { Entry, Field, Phrase }
+
+pub fn keep_phrase(phrase: Phrase) -> Phrase? { phrase }
+
+// A single-valued field with the score 1, whose value is its phrase.
+pub fn plain(name: Str, patterns: [Text]) -> Field<Phrase> {
+  Field { name, patterns, score: 1, convert: keep_phrase }
+}
 
 // What to show of a match, besides the text of its span.
 pub type Label = unlabeled | field | score
