@@ -151,6 +151,35 @@ test "a pattern's own brackets take a value that ends in punctuation" {
   expect title_and_captures("[<text>]", "call [Yahoo!]") == ("call", ["Yahoo!"])
 }
 
+test "other scripts' punctuation joins a value" {
+  tag = each("仕事。", "work，")
+  expect title_and_captures("#<text>", "plan #{tag}") == ("plan", [tag])
+}
+
+fn expect_no_match(source: Str, line: Str) {
+  entry = Parser<Phrase>.new([plain("text", [source])]).parse(line)
+  expect entry.title == line and entry.matches.is_empty()
+}
+
+test "a bracket that isn't ignored has to be read" { expect_no_match("#<text>", "fix (#a)b") }
+
+test "nothing is ignored in a word that's all punctuation" {
+  expect title_and_captures("!!", "go !!") == ("go", [])
+  expect_no_match("!!", each("go (!!)", "go !!,"))
+  expect title_and_captures("[<text>]", "[!]") == ("", ["!"])
+  expect_no_match("[<text>]", "[!],")
+}
+
+test "<letters> takes no apostrophe, hyphen or zero-width non-joiner" {
+  expect_no_match("<letters>", each("O'Neil", "Anne-Marie", "a\u{200c}b"))
+}
+
+test "a pattern has to list each way to type an apostrophe or an emoji" {
+  expect_no_match("<digits> o'clock", "tea 5 o’clock")
+  expect title_and_captures("<digits> o'clock|o’clock", "tea 5 o’clock") == ("tea", ["5"])
+  expect_no_match("⭐", "⭐\u{fe0f}")
+}
+
 test "a converter gets a pattern's words as the pattern spells them" {
   // The pattern has the micro sign, and the line has the Greek letter that looks the same.
   dose = Field { ..plain("dose", ["<digits> mg|\u{b5}g"]), cues: ["dose"] }

@@ -114,6 +114,8 @@ test "marks are read by where they stand, whatever the writer meant" {
     "‚see ‘#1’ noon show‘",
     "see-”the noon show”",
     "» the noon show «",
+    "»… und noon kam«",
+    "*»a noon b«*",
     `"Re:"#1 noon x" y"`,
     `"Re-"the noon show" y"`,
     `"""a x" noon y" z"`,

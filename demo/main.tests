@@ -182,6 +182,29 @@ test "a dismissed match takes its separators back to the title" {
     == ["title   | noon | lunch", "day     2027-01-08 <- friday"]
 }
 
+test "every field can be set off by dashes in one line" {
+  expect on_a_thursday("dentist - friday - 2.30 p.m. - $85 - #health(kids)") == [
+    "title   dentist",
+    "day     2027-01-08 <- - friday",
+    "time    14:30      <- - 2.30 p.m.",
+    "amount  85.00      <- - $85",
+    "tag     health(kids) <- - #health(kids)",
+  ]
+}
+
+test "what's left of a partly replaced dismissal stays dismissed" {
+  rest = Span { start: 9, end: 12 }
+  expect Span { start: 5, end: 12 }.after_edit(Span { start: 5, end: 9 }, "8:15".size) == rest
+  expect scored("call 8:15 pm", [rest]) == "call pm[8:15 = 3]"
+}
+
+test "replacing all of a dismissed word ends the dismissal" {
+  noon = Span { start: 5, end: 9 }
+  expect scored("high noon", [noon]) == "high noon"
+  expect noon.after_edit(noon, "Noon".size) is none
+  expect scored("high Noon") == "high[12:00 = 3]"
+}
+
 test "the number before am or pm is a time, and no amount" {
   expect spanned("set alarm for 7 am") == "set alarm for[7:00 = 3]<7 am>"
   expect scored("book dinner for 7 pm tomorrow") == "book dinner for[19:00 = 3][2027-01-08 = 4]"
@@ -194,6 +217,8 @@ test "12 noon and 12 midnight are times" {
   expect scored("book for 12 noon") == "book for[12:00 = 3]"
   expect scored("flight at 12 midnight") == "flight[0:00 = 4]"
 }
+
+test "midnight alone is no time" { expect scored("call at midnight") == "call at midnight" }
 
 test "a number that makes no time with pm, noon or midnight is an amount, with its usual score" {
   expect scored("haircut $20 pm") == "haircut pm[20.00 = 5]"
@@ -244,4 +269,13 @@ test "no whole number is an amount before am or pm, even one that's no hour" (nu
   for typed in ["{number}", Int(number).with_commas()] {
     expect scored("go at 1am for {typed} {suffix}") == "go for {typed} {suffix}[1:00 = 4]"
   }
+}
+
+test "the demo misreads the lines that README.md warns of" {
+  expect scored("rent $1.200") == "rent[1.20 = 5]"
+  expect scored("rent $1 200") == "rent 200[1.00 = 5]"
+  expect scored("call at 5 p.m") == "call p.m[5:00 = 4]"
+  expect scored("call at 7 pm🎉") == "call pm🎉[7:00 = 4]"
+  expect scored("party at 10 Downing St") == "party Downing St[10:00 = 4]"
+  expect scored("meet 9 - 10 am") == "meet[9.00 = 2][10:00 = 3]"
 }

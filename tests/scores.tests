@@ -166,6 +166,12 @@ test "punctuation between a hint and its value may be in the pattern that reads 
   expect not applies(hinted("total", :before, ["total:"]), "grand total: 5")
 }
 
+test "a hint reads punctuation in its own brackets, but not after them" {
+  field = hinted("[<text>]", :before)
+  expect scored([field], "[Inc.] 5") == "[Inc.][5 = 6]"
+  expect scored([field], "[Inc.], 5") == "[Inc.],[5 = 1]"
+}
+
 test "a hint sees across a dismissed cue or space" {
   field = hinted("table", :before, ["for"])
   expect scored([field], "table for 2", [Span { start: 5, end: 10 }]) == "table for[2 = 6]"

@@ -1,7 +1,7 @@
 // Which separators the matches take.
 
 import quickentry { Field, Hint, Parser, Phrase, Span }
-import ./helpers { outline }
+import ./helpers { outline, plain }
 
 fn read_number(phrase: Phrase) -> Int? { phrase.captures[0].to_int() }
 
@@ -73,6 +73,18 @@ test "a separator can be a cue, and the match takes the one before that" {
   expect entry.title == title
   expect entry.matches.map(each => (each.value, each.span, each.score))
     == [(5, Span { start, end: 7 }, 2)]
+}
+
+test "a value in its pattern's brackets takes a cue and a separator, unless more brackets part them" {
+  (line, title, span, score) = each(
+    ("call - re [Yahoo!], ok", "call ok", Span { start: 5, end: 19 }, 2),
+    ("call - re ([Yahoo!]) ok", "call - re ok", Span { start: 10, end: 20 }, 1),
+  )
+  note = Field { ..plain("note", ["[<text>]"]), cues: ["re"] }
+  entry = Parser<Phrase>.new([note], ["-"]).parse(line)
+  expect entry.title == title
+  expect entry.matches.map(each => (each.value.captures, each.span, each.score))
+    == [(["Yahoo!"], span, score)]
 }
 
 test "a separator that a pattern read isn't taken again" {
