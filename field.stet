@@ -1,8 +1,9 @@
 // What an application declares about a field, and finding that field's matches in a line.
 
 import ./hint { Hint, Site }
-import ./pattern { Mistake, Pattern, Role, Token }
+import ./pattern { Mistake, Pattern, Role }
 import ./span { Span }
+import ./token { Token }
 import ./words { Word, are_in_order, is_claimable, unquoted_span }
 
 pub data Field<Value> {

@@ -1,7 +1,8 @@
 // Words beside a value that make its match more or less convincing.
 
 import ./field { Phrase }
-import ./pattern { Pattern, Role, Token }
+import ./pattern { Pattern, Role }
+import ./token { Token }
 import ./words { Word }
 
 pub type Side = before | after

@@ -6,11 +6,12 @@ pub module
 import ./dismissals { Dismissals }
 import ./field { Matcher }
 import ./hint
-import ./pattern { Token }
+import ./pattern
 import ./quotes
 import ./selection { Candidate }
 import ./separators { Separators }
 import ./span
+import ./token { Token }
 import ./words { Word }
 
 pub type Field<Value> = field.Field<Value>
