@@ -30,6 +30,10 @@ fn Window.allows(self, part: Part, at: Size) -> Bool {
 pub fn read_word(token: Token, spellings: [Spelling], edges: Edges) -> Reading? {
   core = Window { edges, capture_start: token.core_start, capture_end: token.core_end }
   for spelling in spellings {
+    // Most words fail here, which saves building a table. No wider window could help, since a
+    // spelling with its own brackets begins with a literal.
+    if not can_begin_with(token, spelling[0], core) { continue }
+
     // The wider windows go first, since a placeholder takes as much as it can. Held to the core,
     // `[<text>]` would read the inner pair of `[[a]]`, and capture `a` in place of `[a]`.
     if not token.around.is_empty() {
@@ -96,9 +100,6 @@ fn bracketed_extents(token: Token, head: [Part], tail: [Part], edges: Edges) -> 
 
 // Each placeholder takes as much as it can while the rest of the spelling still fits.
 fn read_in(token: Token, spelling: Spelling, window: Window) -> Reading? {
-  // Most words fail here, which saves building the table.
-  if not can_begin_with(token, spelling[0], window) { return none }
-
   can_finish = finishing_table(token, spelling, window)
   var at = try can_finish[0][..=window.edges.latest_start].find(true)
   var word = "", captures = List<Text>()
