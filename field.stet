@@ -5,6 +5,7 @@ import ./pattern { Mistake, Pattern, Role }
 import ./span { Span }
 import ./token { Token }
 import ./words { Word, are_in_order, is_claimable, unquoted_span }
+import ./phrase
 
 pub data Field<Value> {
   name: Text,
@@ -14,7 +15,7 @@ pub data Field<Value> {
   // large for an Int, is dropped.
   score: u32,
   // Gives a phrase's value, or none to refuse it, as a time field would refuse "25:00".
-  convert: fn(Phrase) -> Value?,
+  convert: fn(phrase.Phrase) -> Value?,
   // Patterns for words that may come just before a match, such as "at" or "due on". A cue becomes
   // part of the match, and adds `cue_score` to it.
   cues: List<Text> = [],
@@ -23,22 +24,9 @@ pub data Field<Value> {
   // Whether a line can have several, like tags. If not, the field is single-valued.
   can_repeat: Bool = false,
   // Gives the points to add for a phrase that the converter accepted, and the value that it gave.
-  rating: (fn(Phrase, Value) -> Int)? = none,
+  rating: (fn(phrase.Phrase, Value) -> Int)? = none,
   // All those that apply to a match are added to its score, once each.
   hints: List<Hint> = [],
-}
-
-// The words that one of a field's patterns matched. Their literal text is the pattern's own, so a
-// converter can tell the spellings apart by comparing.
-pub data Phrase {
-  // The pattern's index in the field's `patterns`.
-  pattern: Size,
-  // The cue's words in lower case. It's empty if the match has no cue.
-  cue: List<Text>,
-  // The words after the cue, in lower case and without the punctuation around the match.
-  words: List<Text>,
-  // What each placeholder took, in the case that it was typed in.
-  captures: List<Text>,
 }
 
 // A field's value, and the whole words that it came from.
@@ -149,7 +137,7 @@ fn Matcher.match_after(
   role: Role = if cue.is_empty() { :whole } else { :last }
   reading = try @patterns[index].read(tokens[first + cue.size..], role)
   span = try unquoted_span(words, first, first + cue.size + reading.words.size)
-  phrase = Phrase {
+  phrase = phrase.Phrase {
     pattern: index,
     cue: copy cue,
     words: reading.words,
@@ -168,7 +156,7 @@ fn Matcher.match_after(
   Match { field: @field.name, value, span, score: try Int.of(score) }
 }
 
-fn Matcher.hint_points(self, site: Site, phrase: Phrase) -> i128 {
+fn Matcher.hint_points(self, site: Site, phrase: phrase.Phrase) -> i128 {
   claim result == @declared_points(site, phrase)
 
   var points = i128(0)
@@ -254,7 +242,7 @@ spec fn Matcher.declared_match(
 
   if words[first].span.start >= words[last].span.end { return none }
 
-  phrase = Phrase { pattern: index, cue, words: reading.words, captures: reading.captures }
+  phrase = phrase.Phrase { pattern: index, cue, words: reading.words, captures: reading.captures }
   value = try @field.convert(phrase)
   site = Site { words, tokens, start: first + cue.size, pattern: @patterns[index] }
   score = @field.score
@@ -272,7 +260,7 @@ spec fn Matcher.declared_match(
 }
 
 // What the hints are worth. Each that applies counts once.
-spec fn Matcher.declared_points(self, site: Site, phrase: Phrase) -> Int {
+spec fn Matcher.declared_points(self, site: Site, phrase: phrase.Phrase) -> Int {
   range_list(0, @hints.size).sum(at => {
     if @field.hints.get(at) is some(each)
         and @hints.get(at) is some(pattern)

@@ -13,13 +13,14 @@ import ./separators { Separators }
 import ./span
 import ./token { Token }
 import ./words { Word }
+import ./phrase
 
 pub type Field<Value> = field.Field<Value>
 pub type FieldError = field.FieldError
 pub type Hint = hint.Hint
 pub type Match<Value> = field.Match<Value>
 pub type PatternMistake = pattern.Mistake
-pub type Phrase = field.Phrase
+pub type Phrase = phrase.Phrase
 pub type Side = hint.Side
 pub type Span = span.Span
 
