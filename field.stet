@@ -1,6 +1,6 @@
 // What an application declares about a field, and finding that field's matches in a line.
 
-import ./hint { Hint, Site }
+import ./hint { CompiledHint, Hint, Site }
 import ./pattern { Mistake, Pattern, Role }
 import ./span { Span }
 import ./token { Token }
@@ -56,24 +56,26 @@ pub type Matcher<Value: Owned> {
   pub readonly field: Field<Value>,
   patterns: List<Pattern>,
   cues: List<Pattern>,
-  hints: List<Pattern>,
+  hints: List<CompiledHint>,
 }
   claim are_compiled(@patterns, @field.patterns) and are_compiled(@cues, @field.cues)
-  claim are_compiled(@hints, @field.hints.map(each => each.pattern))
+  claim identical(@hints.map(each => each.declared), @field.hints)
+  claim every each in @hints { is_compiled(each.pattern, each.declared.pattern) }
 
 pub fn Matcher.new(take field: Field<Value>) -> Matcher<Value> fails FieldError {
   if field.patterns.is_empty() { fail :no_patterns(field.name) }
   if field.needs_cue and field.cues.is_empty() { fail :no_cues(field.name) }
-  patterns = compile(field.name, field.patterns)
-  cues = compile(field.name, field.cues)
-  hints = compile(field.name, field.hints.map(each => each.pattern))
+  patterns = field.patterns.map(source => compile(field.name, source))
+  cues = field.cues.map(source => compile(field.name, source))
+  hints = field.hints.map(declared => {
+    CompiledHint { declared, pattern: compile(field.name, declared.pattern) }
+  })
+
   Matcher { field, patterns, cues, hints }
 }
 
-fn compile(name: Str, sources: [Text]) -> List<Pattern> fails FieldError {
-  sources.map(source => Pattern.new(source) catch mistake {
-    fail FieldError.bad_pattern(name, source, mistake)
-  })
+fn compile(field_name: Str, source: Str) -> Pattern fails FieldError {
+  Pattern.new(source) catch mistake { fail FieldError.bad_pattern(field_name, source, mistake) }
 }
 
 // Returns the matches that begin at the word at `first`, with or without a cue, in the order of
@@ -160,8 +162,10 @@ fn Matcher.hint_points(self, site: Site, phrase: phrase.Phrase) -> i128 {
   claim result == @declared_points(site, phrase)
 
   var points = i128(0)
-  for at, each in @field.hints {
-    if site.has_hint(@hints[at], each.side, @cues) and each.is_for(phrase) { points += each.points }
+  for each in @hints {
+    if site.has_hint(each.pattern, each.declared.side, @cues) and each.declared.is_for(phrase) {
+      points += each.declared.points
+    }
   }
 
   points
@@ -261,12 +265,9 @@ spec fn Matcher.declared_match(
 
 // What the hints are worth. Each that applies counts once.
 spec fn Matcher.declared_points(self, site: Site, phrase: phrase.Phrase) -> Int {
-  range_list(0, @hints.size).sum(at => {
-    if @field.hints.get(at) is some(each)
-        and @hints.get(at) is some(pattern)
-        and site.is_hinted(pattern, each.side, @cues)
-        and each.is_for(phrase) {
-      each.points
+  @hints.sum(each => {
+    if site.is_hinted(each.pattern, each.declared.side, @cues) and each.declared.is_for(phrase) {
+      each.declared.points
     } else {
       0
     }
@@ -274,7 +275,10 @@ spec fn Matcher.declared_points(self, site: Site, phrase: phrase.Phrase) -> Int 
 }
 
 spec fn are_compiled(patterns: [Pattern], sources: [Text]) -> Bool {
-  patterns.size == sources.size and every index, source in sources {
-    Pattern.new(source) returns pattern and pattern == patterns[index]
-  }
+  patterns.size == sources.size
+    and every index, source in sources { is_compiled(patterns[index], source) }
+}
+
+spec fn is_compiled(compiled: Pattern, source: Str) -> Bool {
+  Pattern.new(source) returns pattern and pattern == compiled
 }

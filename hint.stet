@@ -21,6 +21,9 @@ pub fn Hint.is_for(self, phrase: phrase.Phrase) -> Bool {
   if @only_if is some(accepts) { accepts(phrase) } else { true }
 }
 
+// A hint, with its pattern compiled.
+pub data CompiledHint { declared: Hint, pattern: Pattern }
+
 // A value in a line, which `pattern` read from the word at `start`. There's a token for each word.
 pub data Site { words: [Word], tokens: [Token], start: Size, pattern: read Pattern }
 
