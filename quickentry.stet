@@ -9,7 +9,7 @@ import ./hint
 import ./pattern
 import ./quotes
 import ./selection { Candidate }
-import ./separators { Separators }
+import ./separators { Surroundings }
 import ./span
 import ./token { Token }
 import ./words { Word }
@@ -77,10 +77,10 @@ pub fn Parser.parse<Value: Copy + Owned>(self, line: Str, dismissed: [Span] = []
   }
 
   // It grows over just the separators that it's due.
-  claim Separators {
-    listed: @separators,
+  claim Surroundings {
+    separators: @separators,
     words: typed,
-    off_limits: barred,
+    dismissals: barred,
     possible: offered.map(each => each.span),
   }.is_widening(chosen.map(each => each.span), result.matches.map(each => each.span))
 
@@ -154,12 +154,12 @@ pub fn Parser.parse<Value: Copy + Owned>(self, line: Str, dismissed: [Span] = []
   claim terminates
 
   line_words = words.split(line)
-  off_limits = Dismissals.new(dismissed)
-  found = @find_matches(line_words, tokens_of(line_words), off_limits)
+  dismissals = Dismissals.new(dismissed)
+  found = @find_matches(line_words, tokens_of(line_words), dismissals)
   var matches = @best_of(found)
   possible = found.map(each => each.span)
-  in_line = Separators { listed: @separators, words: line_words, off_limits, possible }
-  spans = in_line.widen(matches.map(each => each.span))
+  surroundings = Surroundings { separators: @separators, words: line_words, dismissals, possible }
+  spans = surroundings.widen(matches.map(each => each.span))
   prove every each in matches { @declares(each, typed, tokens) }
   prove every other: Match<Value> {
     if @declares(other, typed, tokens) and not is_dismissed(other.span, dismissed) {
@@ -252,7 +252,7 @@ fn Parser.find_matches<Value: Copy + Owned>(
   self,
   line_words: [Word],
   tokens: [Token],
-  off_limits: Dismissals,
+  dismissals: Dismissals,
 ) -> List<Match<Value>> {
   proved require words.are_in_order(line_words)
   claim every each in result {
@@ -260,11 +260,11 @@ fn Parser.find_matches<Value: Copy + Owned>(
   }
 
   claim every each in result {
-    @declares(each, line_words, tokens) and not off_limits.touches(each.span)
+    @declares(each, line_words, tokens) and not dismissals.touches(each.span)
   }
 
   claim every each: Match<Value> {
-    if @declares(each, line_words, tokens) and not off_limits.touches(each.span) {
+    if @declares(each, line_words, tokens) and not dismissals.touches(each.span) {
       is_listed(each, result)
     }
   }
@@ -273,12 +273,12 @@ fn Parser.find_matches<Value: Copy + Owned>(
   claim identical(
     result,
     in_tie_order(
-      @all_matches(line_words, tokens).filter(each => not off_limits.touches(each.span))
+      @all_matches(line_words, tokens).filter(each => not dismissals.touches(each.span))
     ),
   )
 
   var found = @all_matches(line_words, tokens)
-  found.retain(each => not off_limits.overlaps(each.span))
+  found.retain(each => not dismissals.overlaps(each.span))
   in_tie_order(found)
 }
 

@@ -4,14 +4,19 @@ import ./dismissals { Dismissals }
 import ./span { Span }
 import ./words { Word, are_in_order, is_claimable }
 
-// The separators that an author listed, and the line to look for them in. `possible` has the span
-// of each match that could have been chosen.
-pub data Separators { listed: [Text], words: [Word], off_limits: read Dismissals, possible: [Span] }
+// All that decides which separators the chosen matches of one line take.
+pub data Surroundings {
+  words: [Word],
+  separators: [Text],
+  dismissals: read Dismissals,
+  // The span of each match that could have been chosen.
+  possible: [Span],
+}
 
 // Returns the spans of the chosen matches, each grown over the separators that it takes. A match
 // leaves one that a possible match beside it would read, or dismissing the first would rule out the
 // second.
-pub fn Separators.widen(self, chosen: [Span]) -> List<Span> {
+pub fn Surroundings.widen(self, chosen: [Span]) -> List<Span> {
   proved require @is_well_formed() and @can_claim(chosen)
   claim @can_claim(result)
   claim @is_widening(chosen, result)
@@ -21,13 +26,13 @@ pub fn Separators.widen(self, chosen: [Span]) -> List<Span> {
     every other in @possible { result[at].overlaps(other) == span.overlaps(other) }
   }
 
-  if @listed.is_empty() { return copy chosen }
-  @take_from_front(@take_before(chosen))
+  if @separators.is_empty() { return copy chosen }
+  @take_after(@take_before(chosen))
 }
 
 // Each match takes the separator just before it, unless the previous match has that word or a
 // possible one ends with it.
-fn Separators.take_before(self, chosen: [Span]) -> List<Span> {
+fn Surroundings.take_before(self, chosen: [Span]) -> List<Span> {
   proved require @is_well_formed() and @can_claim(chosen)
   claim result.size == chosen.size and @can_claim(result)
   claim every at, span in chosen {
@@ -51,7 +56,7 @@ fn Separators.take_before(self, chosen: [Span]) -> List<Span> {
 // Each match with nothing of the title before it takes the separator just after it, unless the next
 // match has that word or a possible one starts with it. Taking one may leave the next match with
 // nothing before it either.
-fn Separators.take_from_front(self, chosen: [Span]) -> List<Span> {
+fn Surroundings.take_after(self, chosen: [Span]) -> List<Span> {
   proved require @is_well_formed() and @can_claim(chosen)
   claim result.size == chosen.size and @can_claim(result)
   claim every at, span in chosen {
@@ -83,15 +88,17 @@ fn Separators.take_from_front(self, chosen: [Span]) -> List<Span> {
 }
 
 // `gained` is the word and the whitespace between it and the match.
-fn Separators.can_take(self, word: Word, gained: Span) -> Bool {
-  @listed.any(each => each == word.text) and not word.is_quoted and not @off_limits.overlaps(gained)
+fn Surroundings.can_take(self, word: Word, gained: Span) -> Bool {
+  @separators.any(each => each == word.text)
+    and not word.is_quoted
+    and not @dismissals.overlaps(gained)
 }
 
-fn Separators.word_before(self, span: Span) -> read Word? {
+fn Surroundings.word_before(self, span: Span) -> read Word? {
   @words.get(@words.partition_point(word => word.span.end <= span.start) - 1)
 }
 
-fn Separators.word_after(self, span: Span) -> read Word? {
+fn Surroundings.word_after(self, span: Span) -> read Word? {
   @words.get(@words.partition_point(word => word.span.start < span.end))
 }
 
@@ -104,16 +111,16 @@ fn has_offset(offsets: [Size], wanted: Size) -> Bool {
 
 // The claims above are written in terms of these definitions.
 
-spec fn Separators.is_well_formed(self) -> Bool {
+spec fn Surroundings.is_well_formed(self) -> Bool {
   are_in_order(@words)
     and every each in @possible { each.start < each.end and is_claimable(each, @words) }
 }
 
 // Whether the spans are in order and apart, and made of whole words that aren't quoted or
 // dismissed.
-pub spec fn Separators.can_claim(self, spans: [Span]) -> Bool {
+pub spec fn Surroundings.can_claim(self, spans: [Span]) -> Bool {
   (every each in spans {
-    each.start < each.end and is_claimable(each, @words) and not @off_limits.touches(each)
+    each.start < each.end and is_claimable(each, @words) and not @dismissals.touches(each)
   })
     and every j in 0..spans.size {
       every i in 0..j { spans[i].end <= spans[j].start }
@@ -121,32 +128,32 @@ pub spec fn Separators.can_claim(self, spans: [Span]) -> Bool {
 }
 
 // Whether each chosen span has grown over just the separators that it's due.
-pub spec fn Separators.is_widening(self, chosen: [Span], grown: [Span]) -> Bool {
+pub spec fn Surroundings.is_widening(self, chosen: [Span], grown: [Span]) -> Bool {
   grown.size == chosen.size and every at, span in chosen {
     @is_start(chosen, at, grown[at].start) and @is_end(grown, at, span.end)
   }
 }
 
 // A match starts at the word that it takes before it, or else where it did.
-spec fn Separators.is_start(self, chosen: [Span], at: Size, start: Size) -> Bool {
+spec fn Surroundings.is_start(self, chosen: [Span], at: Size, start: Size) -> Bool {
   at < chosen.size
     and (every word in @words {
-      if @takes_before(chosen, at, word) { start == word.span.start }
+      if @is_due_before(chosen, at, word) { start == word.span.start }
     })
-    and (start == chosen[at].start or any word in @words { @takes_before(chosen, at, word) })
+    and (start == chosen[at].start or any word in @words { @is_due_before(chosen, at, word) })
 }
 
 // A match ends at the word that it takes after it, or else at `old_end`.
-spec fn Separators.is_end(self, grown: [Span], at: Size, old_end: Size) -> Bool {
+spec fn Surroundings.is_end(self, grown: [Span], at: Size, old_end: Size) -> Bool {
   at < grown.size
     and (every word in @words {
-      if @takes_after(grown, at, old_end, word) { grown[at].end == word.span.end }
+      if @is_due_after(grown, at, old_end, word) { grown[at].end == word.span.end }
     })
-    and (grown[at].end == old_end or any word in @words { @takes_after(grown, at, old_end, word) })
+    and (grown[at].end == old_end or any word in @words { @is_due_after(grown, at, old_end, word) })
 }
 
 // Whether the word is a separator just before the match, and after all the earlier ones.
-spec fn Separators.takes_before(self, chosen: [Span], at: Size, word: Word) -> Bool {
+spec fn Surroundings.is_due_before(self, chosen: [Span], at: Size, word: Word) -> Bool {
   at < chosen.size
     and @has_no_word(word.span.end, chosen[at].start)
     and @is_separator(word, word.span.start, chosen[at].start)
@@ -155,7 +162,13 @@ spec fn Separators.takes_before(self, chosen: [Span], at: Size, word: Word) -> B
 }
 
 // Whether the word is a separator just after the match, that would be the first word of the title.
-spec fn Separators.takes_after(self, grown: [Span], at: Size, old_end: Size, word: Word) -> Bool {
+spec fn Surroundings.is_due_after(
+  self,
+  grown: [Span],
+  at: Size,
+  old_end: Size,
+  word: Word,
+) -> Bool {
   at < grown.size
     and @has_no_word(old_end, word.span.start)
     and @is_separator(word, old_end, word.span.end)
@@ -165,27 +178,27 @@ spec fn Separators.takes_after(self, grown: [Span], at: Size, old_end: Size, wor
 }
 
 // Whether the word is listed and not quoted, and nothing is dismissed from `start` up to `end`.
-spec fn Separators.is_separator(self, word: Word, start: Size, end: Size) -> Bool {
-  (any each in @listed { each == word.text })
+spec fn Surroundings.is_separator(self, word: Word, start: Size, end: Size) -> Bool {
+  (any each in @separators { each == word.text })
     and not word.is_quoted
     and start <= end
-    and not @off_limits.touches(Span { start, end })
+    and not @dismissals.touches(Span { start, end })
 }
 
 // Whether a possible match has the word, and nothing from `start` up to `end`.
-spec fn Separators.is_needed(self, word: Word, start: Size, end: Size) -> Bool {
+spec fn Surroundings.is_needed(self, word: Word, start: Size, end: Size) -> Bool {
   any other in @possible {
     other.overlaps(word.span) and (other.end <= start or end <= other.start)
   }
 }
 
 // Whether there's only whitespace, if anything, from `start` up to `end`.
-spec fn Separators.has_no_word(self, start: Size, end: Size) -> Bool {
+spec fn Surroundings.has_no_word(self, start: Size, end: Size) -> Bool {
   start <= end and every word in @words { word.span.end <= start or end <= word.span.start }
 }
 
 // Whether the title has none of the words that start before `end`.
-spec fn Separators.is_all_taken(self, spans: [Span], end: Size) -> Bool {
+spec fn Surroundings.is_all_taken(self, spans: [Span], end: Size) -> Bool {
   every word in @words {
     if word.span.start < end {
       any each in spans { each.overlaps(word.span) }
