@@ -2,10 +2,10 @@
 
 import ./hint { CompiledHint, Hint, Site }
 import ./pattern { Mistake, Pattern, Role }
+import ./phrase { Phrase }
 import ./span { Span }
 import ./token { Token }
 import ./words { Word, are_in_order, is_claimable, unquoted_span }
-import ./phrase
 
 pub data Field<Value> {
   name: Text,
@@ -15,7 +15,7 @@ pub data Field<Value> {
   // large for an Int, is dropped.
   score: u32,
   // Gives a phrase's value, or none to refuse it, as a time field would refuse "25:00".
-  convert: fn(phrase.Phrase) -> Value?,
+  convert: fn(Phrase) -> Value?,
   // Patterns for words that may come just before a match, such as "at" or "due on". A cue becomes
   // part of the match, and adds `cue_score` to it.
   cues: List<Text> = [],
@@ -24,7 +24,7 @@ pub data Field<Value> {
   // Whether a line can have several, like tags. If not, the field is single-valued.
   can_repeat: Bool = false,
   // Gives the points to add for a phrase that the converter accepted, and the value that it gave.
-  rating: (fn(phrase.Phrase, Value) -> Int)? = none,
+  rating: (fn(Phrase, Value) -> Int)? = none,
   // All those that apply to a match are added to its score, once each.
   hints: List<Hint> = [],
 }
@@ -139,7 +139,7 @@ fn Matcher.match_after(
   role: Role = if cue.is_empty() { :whole } else { :last }
   reading = try @patterns[index].read(tokens[first + cue.size..], role)
   span = try unquoted_span(words, first, first + cue.size + reading.words.size)
-  phrase = phrase.Phrase {
+  phrase = Phrase {
     pattern: index,
     cue: copy cue,
     words: reading.words,
@@ -158,7 +158,7 @@ fn Matcher.match_after(
   Match { field: @field.name, value, span, score: try Int.of(score) }
 }
 
-fn Matcher.hint_points(self, site: Site, phrase: phrase.Phrase) -> i128 {
+fn Matcher.hint_points(self, site: Site, phrase: Phrase) -> i128 {
   claim result == @declared_points(site, phrase)
 
   var points = i128(0)
@@ -246,7 +246,7 @@ spec fn Matcher.declared_match(
 
   if words[first].span.start >= words[last].span.end { return none }
 
-  phrase = phrase.Phrase { pattern: index, cue, words: reading.words, captures: reading.captures }
+  phrase = Phrase { pattern: index, cue, words: reading.words, captures: reading.captures }
   value = try @field.convert(phrase)
   site = Site { words, tokens, start: first + cue.size, pattern: @patterns[index] }
   score = @field.score
@@ -264,7 +264,7 @@ spec fn Matcher.declared_match(
 }
 
 // What the hints are worth. Each that applies counts once.
-spec fn Matcher.declared_points(self, site: Site, phrase: phrase.Phrase) -> Int {
+spec fn Matcher.declared_points(self, site: Site, phrase: Phrase) -> Int {
   @hints.sum(each => {
     if site.is_hinted(each.pattern, each.declared.side, @cues) and each.declared.is_for(phrase) {
       each.declared.points

@@ -1,9 +1,9 @@
 // Words beside a value that make its match more or less convincing.
 
 import ./pattern { Pattern, Role }
+import ./phrase { Phrase }
 import ./token { Token }
 import ./words { Word }
-import ./phrase
 
 pub type Side = before | after
 
@@ -14,10 +14,10 @@ pub data Hint {
   side: Side,
   points: Int,
   // Limits the hint to the matches whose phrase it accepts.
-  only_if: (fn(phrase.Phrase) -> Bool)? = none,
+  only_if: (fn(Phrase) -> Bool)? = none,
 }
 
-pub fn Hint.is_for(self, phrase: phrase.Phrase) -> Bool {
+pub fn Hint.is_for(self, phrase: Phrase) -> Bool {
   if @only_if is some(accepts) { accepts(phrase) } else { true }
 }
 

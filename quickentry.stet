@@ -7,13 +7,13 @@ import ./dismissals { Dismissals }
 import ./field { Matcher }
 import ./hint
 import ./pattern
+import ./phrase
 import ./quotes
 import ./selection { Candidate }
 import ./separators { Surroundings }
 import ./span
 import ./token { Token }
 import ./words { Word }
-import ./phrase
 
 pub type Field<Value> = field.Field<Value>
 pub type FieldError = field.FieldError
