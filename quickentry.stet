@@ -12,6 +12,7 @@ import ./quotes
 import ./selection { Candidate }
 import ./separators { Surroundings }
 import ./span
+import ./title { title_without, unclaimed }
 import ./token { Token }
 import ./words { Word }
 
@@ -366,29 +367,6 @@ fn Parser.as_candidate(self, found: Match<Value>) -> Candidate {
   Candidate { span: found.span, score: found.score, single_field }
 }
 
-fn title_without(line_words: [Word], claimed: [Span]) -> Text {
-  proved require words.are_in_order(line_words)
-  proved require every j in 0..claimed.size {
-    every i in 0..j { claimed[i].end <= claimed[j].start }
-  }
-
-  proved require every each in claimed { each.start < each.end }
-  claim result == unclaimed(line_words, claimed).join(" ")
-
-  var kept = List<Str>(), next = 0
-  for at, word in line_words {
-    invariant kept == unclaimed(line_words[..at], claimed)
-    invariant every i in 0..next {
-      every later in at..line_words.size { claimed[i].end <= line_words[later].span.start }
-    }
-
-    while next < claimed.size and claimed[next].end <= word.span.start { next += 1 }
-    if next == claimed.size or not claimed[next].overlaps(word.span) { kept.push(word.text) }
-  }
-
-  kept.join(" ")
-}
-
 // The claims above are written in terms of these definitions.
 
 // Whether some field's declaration calls for this match, somewhere in the line.
@@ -431,12 +409,6 @@ spec fn positions_in<Value>(found: [Match<Value>], wanted: [Match<Value>]) -> Li
   }
 
   wanted.map(one => found.find_where(each => identical(each, one)) else 0)
-}
-
-spec fn unclaimed(line_words: [Word], claimed: [Span]) -> [Str] {
-  line_words
-    .filter(word => not claimed.any(each => each.overlaps(word.span)))
-    .map(word => word.text)
 }
 
 spec fn are_sorted<Value>(found: [Match<Value>]) -> Bool {
