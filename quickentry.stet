@@ -9,11 +9,11 @@ import ./hint
 import ./pattern
 import ./phrase
 import ./quotes
-import ./selection { Candidate }
+import ./search
 import ./separators { Surroundings }
 import ./span
 import ./title { title_without, unclaimed }
-import ./token { Token }
+import ./token { tokens_of }
 import ./words { Word }
 
 pub type Field<Value> = field.Field<Value>
@@ -68,12 +68,12 @@ pub fn Parser.parse<Value: Copy + Owned>(self, line: Str, dismissed: [Span] = []
 
   // The matches as they're chosen, before they take any separators.
   spec barred = Dismissals.new(dismissed)
-  spec offered = @find_matches(typed, tokens, barred)
-  spec chosen = @best_of(offered)
+  spec offered = search.possible_matches(@matchers, typed, barred)
+  spec chosen = search.best_of(@matchers, offered)
 
   // Each match has the value and the score that its field declares. Only its span changes.
   claim result.matches.size == chosen.size and every at, each in result.matches {
-    @declares(chosen[at], typed, tokens)
+    search.declares(@matchers, chosen[at], typed, tokens)
       and identical(each, Match { ..chosen[at], span: each.span })
   }
 
@@ -88,7 +88,8 @@ pub fn Parser.parse<Value: Copy + Owned>(self, line: Str, dismissed: [Span] = []
   // Dismissing a match by its span rules out no other that dismissing its own words wouldn't.
   claim every at, each in result.matches {
     every other: Match<Value> {
-      if @declares(other, typed, tokens) and not is_dismissed(other.span, dismissed) {
+      if search.declares(@matchers, other, typed, tokens)
+          and not is_dismissed(other.span, dismissed) {
         each.span.overlaps(other.span) == chosen[at].span.overlaps(other.span)
       }
     }
@@ -114,7 +115,7 @@ pub fn Parser.parse<Value: Copy + Owned>(self, line: Str, dismissed: [Span] = []
   }
 
   // The matches are in order, and a single-valued field is filled at most once.
-  claim @fit_together(result.matches)
+  claim search.fit_together(@matchers, result.matches)
 
   // Quoted and dismissed words are never claimed.
   claim every word in typed {
@@ -145,8 +146,8 @@ pub fn Parser.parse<Value: Copy + Owned>(self, line: Str, dismissed: [Span] = []
 
   // No compatible set scores higher, of all the matches that are declared and not dismissed.
   claim every rivals: List<Match<Value>> {
-    if @fit_together(rivals) and every each in rivals {
-      @declares(each, typed, tokens) and not is_dismissed(each.span, dismissed)
+    if search.fit_together(@matchers, rivals) and every each in rivals {
+      search.declares(@matchers, each, typed, tokens) and not is_dismissed(each.span, dismissed)
     } {
       rivals.sum(each => each.score) <= result.matches.sum(each => each.score)
     }
@@ -156,14 +157,15 @@ pub fn Parser.parse<Value: Copy + Owned>(self, line: Str, dismissed: [Span] = []
 
   line_words = words.split(line)
   dismissals = Dismissals.new(dismissed)
-  found = @find_matches(line_words, tokens_of(line_words), dismissals)
-  var matches = @best_of(found)
+  found = search.possible_matches(@matchers, line_words, dismissals)
+  var matches = search.best_of(@matchers, found)
   possible = found.map(each => each.span)
   surroundings = Surroundings { separators: @separators, words: line_words, dismissals, possible }
   spans = surroundings.widen(matches.map(each => each.span))
-  prove every each in matches { @declares(each, typed, tokens) }
+  prove every each in matches { search.declares(@matchers, each, typed, tokens) }
   prove every other: Match<Value> {
-    if @declares(other, typed, tokens) and not is_dismissed(other.span, dismissed) {
+    if search.declares(@matchers, other, typed, tokens)
+        and not is_dismissed(other.span, dismissed) {
       possible.has(other.span)
     }
   }
@@ -211,172 +213,24 @@ pub proof fn dismissing_keeps_values_alike<Value: Copy + Owned>(
     }
   } by {
     spec tokens = tokens_of(typed)
-    same_matches_are_found(a, typed, tokens, Dismissals.new(from_a), Dismissals.new(from_b))
+    search.same_matches_are_possible(
+      a.matchers,
+      typed,
+      Dismissals.new(from_a),
+      Dismissals.new(from_b),
+    )
     prove identical(
-      a.find_matches(typed, tokens, Dismissals.new(from_a)),
-      b.find_matches(typed, tokens, Dismissals.new(from_b)),
+      search.possible_matches(a.matchers, typed, Dismissals.new(from_a)),
+      search.possible_matches(b.matchers, typed, Dismissals.new(from_b)),
     )
     prove every each: Match<Value> {
-      a.declares(each, typed, tokens) == b.declares(each, typed, tokens)
+      search.declares(a.matchers, each, typed, tokens)
+        == search.declares(b.matchers, each, typed, tokens)
     }
   }
-}
-
-proof fn same_matches_are_found<Value: Copy + Owned>(
-  parser: Parser<Value>,
-  typed: [Word],
-  tokens: [Token],
-  one: Dismissals,
-  other: Dismissals,
-) {
-  require words.are_in_order(typed)
-  claim if parser.find_matches(typed, tokens, one) returns first
-      and parser.find_matches(typed, tokens, other) returns second
-      and (every each: Match<Value> {
-        if parser.declares(each, typed, tokens) {
-          one.touches(each.span) == other.touches(each.span)
-        }
-      }) {
-    identical(first, second)
-  } by {
-    filter_same(
-      parser.all_matches(typed, tokens),
-      each => not one.touches(each.span),
-      each => not other.touches(each.span),
-    )
-  }
-}
-
-// Returns every match, in the order that settles ties: the earliest, then the longest, and then as
-// they were declared.
-fn Parser.find_matches<Value: Copy + Owned>(
-  self,
-  line_words: [Word],
-  tokens: [Token],
-  dismissals: Dismissals,
-) -> List<Match<Value>> {
-  proved require words.are_in_order(line_words)
-  claim every each in result {
-    words.is_claimable(each.span, line_words) and each.score >= 0
-  }
-
-  claim every each in result {
-    @declares(each, line_words, tokens) and not dismissals.touches(each.span)
-  }
-
-  claim every each: Match<Value> {
-    if @declares(each, line_words, tokens) and not dismissals.touches(each.span) {
-      is_listed(each, result)
-    }
-  }
-
-  claim are_sorted(result)
-  claim identical(
-    result,
-    in_tie_order(
-      @all_matches(line_words, tokens).filter(each => not dismissals.touches(each.span))
-    ),
-  )
-
-  var found = @all_matches(line_words, tokens)
-  found.retain(each => not dismissals.overlaps(each.span))
-  in_tie_order(found)
-}
-
-fn in_tie_order<Value: Copy + Owned>(take found: List<Match<Value>>) -> List<Match<Value>> {
-  found.sort_by(each => (each.span.start, -each.span.end))
-  found
-}
-
-// Returns the matches of every field at every word, whether or not they were dismissed.
-fn Parser.all_matches(self, line_words: [Word], tokens: [Token]) -> List<Match<Value>> {
-  proved require words.are_in_order(line_words)
-  claim every each in result {
-    words.is_claimable(each.span, line_words) and each.score >= 0
-  }
-
-  claim every each in result { @declares(each, line_words, tokens) }
-  claim every each: Match<Value> {
-    if @declares(each, line_words, tokens) { is_listed(each, result) }
-  }
-
-  var found = List<Match<Value>>()
-  for first in 0..line_words.size {
-    invariant every each in found { @declares(each, line_words, tokens) }
-    invariant every earlier in 0..first {
-      every other in @matchers { other.is_covered(found, earlier, line_words, tokens) }
-    }
-
-    for done, matcher in @matchers {
-      invariant every each in found { @declares(each, line_words, tokens) }
-      invariant every earlier in 0..first {
-        every other in @matchers { other.is_covered(found, earlier, line_words, tokens) }
-      }
-
-      invariant every other in @matchers[..done] {
-        other.is_covered(found, first, line_words, tokens)
-      }
-
-      found.append(matcher.matches_at(first, line_words, tokens))
-    }
-  }
-
-  found
-}
-
-fn tokens_of(line_words: [Word]) -> List<Token> {
-  claim result.size == line_words.size
-
-  line_words.map(word => Token.new(word.text))
-}
-
-fn Parser.best_of<Value: Copy + Owned>(self, found: [Match<Value>]) -> List<Match<Value>> {
-  proved require are_sorted(found)
-  claim every each in result {
-    any offer in found { identical(each, offer) }
-  }
-
-  claim @fit_together(result)
-  claim every picks: List<Size> {
-    if picks.all(pick => pick < found.size) and @fit_together(picks.map(pick => found[pick])) {
-      picks.sum(pick => found[pick].score) <= result.sum(each => each.score)
-    }
-  }
-
-  claim every rivals: List<Match<Value>> {
-    if @fit_together(rivals) and every each in rivals { is_listed(each, found) } {
-      rivals.sum(each => each.score) <= result.sum(each => each.score)
-    }
-  } by {
-    if @fit_together(rivals) and every each in rivals { is_listed(each, found) } {
-      spec picks = positions_in(found, rivals)
-      prove picks.all(pick => pick < found.size)
-      prove every at, pick in picks { identical(found[pick], rivals[at]) }
-      prove @fit_together(picks.map(pick => found[pick]))
-      prove picks.sum(pick => found[pick].score) == rivals.sum(each => each.score)
-    }
-  }
-
-  candidates = found.map(each => @as_candidate(each))
-  selection.choose(candidates).map(index => found[index])
-}
-
-fn Parser.as_candidate(self, found: Match<Value>) -> Candidate {
-  single_field =
-    @matchers.find_where(each => each.field.name == found.field and not each.field.can_repeat)
-  Candidate { span: found.span, score: found.score, single_field }
 }
 
 // The claims above are written in terms of these definitions.
-
-// Whether some field's declaration calls for this match, somewhere in the line.
-spec fn Parser.declares(self, found: Match<Value>, line_words: [Word], tokens: [Token]) -> Bool {
-  opaque
-
-  any first in 0..line_words.size {
-    any matcher in @matchers { matcher.declares(found, first, line_words, tokens) }
-  }
-}
 
 spec fn is_dismissed(span: Span, dismissed: [Span]) -> Bool {
   dismissed.any(text => text.overlaps(span))
@@ -389,45 +243,8 @@ spec fn Parser.rule_out_alike(
   others: [Span],
 ) -> Bool {
   every each: Match<Value> {
-    if @declares(each, line_words, tokens_of(line_words)) {
+    if search.declares(@matchers, each, line_words, tokens_of(line_words)) {
       is_dismissed(each.span, some_spans) == is_dismissed(each.span, others)
     }
   }
-}
-
-spec fn is_listed<Value>(wanted: Match<Value>, matches: [Match<Value>]) -> Bool {
-  any each in matches { identical(each, wanted) }
-}
-
-spec fn positions_in<Value>(found: [Match<Value>], wanted: [Match<Value>]) -> List<Size> {
-  require found.size <= Size.largest()
-  claim result.size == wanted.size
-  claim every at, one in wanted {
-    if is_listed(one, found) {
-      result[at] < found.size and identical(found[result[at]], one)
-    }
-  }
-
-  wanted.map(one => found.find_where(each => identical(each, one)) else 0)
-}
-
-spec fn are_sorted<Value>(found: [Match<Value>]) -> Bool {
-  every j in 0..found.size {
-    every i in 0..j { found[i].span.start <= found[j].span.start }
-  }
-}
-
-// Whether the matches run from left to right without overlapping, and no single-valued field has
-// two.
-spec fn Parser.fit_together(self, matches: [Match<Value>]) -> Bool {
-  every j in 0..matches.size {
-    every i in 0..j {
-      matches[i].span.end <= matches[j].span.start
-        and not (matches[i].field == matches[j].field and @is_single_valued(matches[i].field))
-    }
-  }
-}
-
-spec fn Parser.is_single_valued(self, name: Str) -> Bool {
-  any matcher in @matchers { matcher.field.name == name and not matcher.field.can_repeat }
 }

@@ -2,6 +2,7 @@
 
 import unicode
 import ./punctuation { Brackets }
+import ./words { Word }
 
 // A word of the line, ready to be matched. Its core is what's left without the punctuation that a
 // sentence puts around it. A placeholder can take only that, unless the pattern reads one of the
@@ -31,6 +32,12 @@ pub fn Token.new(word: Str) -> Token {
   }
 
   Token { chars, is_letter, core_start, core_end, around }
+}
+
+pub fn tokens_of(words: [Word]) -> List<Token> {
+  claim result.size == words.size
+
+  words.map(word => Token.new(word.text))
 }
 
 // Where a word starts and ends without the punctuation at its ends.
