@@ -40,6 +40,10 @@ pub fn Dismissals.overlaps(self, span: Span) -> Bool {
   next < @spans.size and @spans[next].overlaps(span)
 }
 
+pub spec fn is_dismissed(span: Span, dismissed: [Span]) -> Bool {
+  dismissed.any(text => text.overlaps(span))
+}
+
 pub spec fn Dismissals.touches(self, span: Span) -> Bool {
   any each in @spans { each.overlaps(span) }
 }

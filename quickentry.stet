@@ -3,7 +3,9 @@
 
 pub module
 
-import ./dismissals { Dismissals }
+part proofs/quickentry
+
+import ./dismissals { Dismissals, is_dismissed }
 import ./field { Matcher }
 import ./hint
 import ./pattern
@@ -173,78 +175,4 @@ pub fn Parser.parse<Value: Copy + Owned>(self, line: Str, dismissed: [Span] = []
   for at, span in spans { matches[at].span = span }
   prove every at, each in matches { each.span == spans[at] }
   Entry { title: title_without(line_words, spans), matches }
-}
-
-// Listing separators never changes which values come back, or their scores.
-pub proof fn separators_change_no_value<Value: Copy + Owned>(
-  a: Parser<Value>,
-  b: Parser<Value>,
-  line: Str,
-  dismissed: [Span],
-) {
-  require identical(a.matchers, b.matchers)
-  claim if a.parse(line, dismissed) returns first and b.parse(line, dismissed) returns second {
-    first.matches.size == second.matches.size and every at, each in first.matches {
-      identical(second.matches[at], Match { ..each, span: second.matches[at].span })
-    }
-  }
-}
-
-// That still holds as the user goes on dismissing matches, though each parser gives them spans of
-// its own. If the two lists of spans rule out the same matches, as two empty ones do, then so do
-// the lists after one more dismissal.
-pub proof fn dismissing_keeps_values_alike<Value: Copy + Owned>(
-  a: Parser<Value>,
-  b: Parser<Value>,
-  line: Str,
-  from_a: [Span],
-  from_b: [Span],
-) {
-  require identical(a.matchers, b.matchers)
-
-  spec typed = words.split(line)
-
-  claim if a.parse(line, from_a) returns first
-      and b.parse(line, from_b) returns second
-      and a.rule_out_alike(typed, from_a, from_b) {
-    first.matches.size == second.matches.size and every at, each in first.matches {
-      identical(second.matches[at], Match { ..each, span: second.matches[at].span })
-        and a.rule_out_alike(typed, from_a + [each.span], from_b + [second.matches[at].span])
-    }
-  } by {
-    spec tokens = tokens_of(typed)
-    search.same_matches_are_possible(
-      a.matchers,
-      typed,
-      Dismissals.new(from_a),
-      Dismissals.new(from_b),
-    )
-    prove identical(
-      search.possible_matches(a.matchers, typed, Dismissals.new(from_a)),
-      search.possible_matches(b.matchers, typed, Dismissals.new(from_b)),
-    )
-    prove every each: Match<Value> {
-      search.declares(a.matchers, each, typed, tokens)
-        == search.declares(b.matchers, each, typed, tokens)
-    }
-  }
-}
-
-// The claims above are written in terms of these definitions.
-
-spec fn is_dismissed(span: Span, dismissed: [Span]) -> Bool {
-  dismissed.any(text => text.overlaps(span))
-}
-
-spec fn Parser.rule_out_alike(
-  self,
-  line_words: [Word],
-  some_spans: [Span],
-  others: [Span],
-) -> Bool {
-  every each: Match<Value> {
-    if search.declares(@matchers, each, line_words, tokens_of(line_words)) {
-      is_dismissed(each.span, some_spans) == is_dismissed(each.span, others)
-    }
-  }
 }
