@@ -11,7 +11,7 @@ import ./hint
 import ./pattern
 import ./phrase
 import ./quotes
-import ./search
+import ./search { best_of, declares, fit_together, possible_matches }
 import ./separators { Surroundings }
 import ./span
 import ./title { title_without, unclaimed }
@@ -69,42 +69,7 @@ pub fn Parser.parse<Value: Copy + Owned>(self, line: Str, dismissed: [Span] = []
   spec tokens = tokens_of(typed)
 
   // The matches as they're chosen, before they take any separators.
-  spec barred = Dismissals.new(dismissed)
-  spec offered = search.possible_matches(@matchers, typed, barred)
-  spec chosen = search.best_of(@matchers, offered)
-
-  // Each match has the value and the score that its field declares. Only its span changes.
-  claim result.matches.size == chosen.size and every at, each in result.matches {
-    search.declares(@matchers, chosen[at], typed, tokens)
-      and identical(each, Match { ..chosen[at], span: each.span })
-  }
-
-  // It grows over just the separators that it's due.
-  claim Surroundings {
-    separators: @separators,
-    words: typed,
-    dismissals: barred,
-    possible: offered.map(each => each.span),
-  }.is_widening(chosen.map(each => each.span), result.matches.map(each => each.span))
-
-  // Dismissing a match by its span rules out no other that dismissing its own words wouldn't.
-  claim every at, each in result.matches {
-    every other: Match<Value> {
-      if search.declares(@matchers, other, typed, tokens)
-          and not is_dismissed(other.span, dismissed) {
-        each.span.overlaps(other.span) == chosen[at].span.overlaps(other.span)
-      }
-    }
-  }
-
-  // With no separators, nothing changes.
-  claim if @separators.is_empty() { identical(result.matches, chosen) }
-
-  // Each match is made of whole words.
-  claim every each in result.matches { words.is_claimable(each.span, typed) }
-
-  // No match scores below 0.
-  claim every each in result.matches { each.score >= 0 }
+  spec chosen = best_of(@matchers, possible_matches(@matchers, typed, Dismissals.new(dismissed)))
 
   // No word serves two fields.
   claim every word in typed {
@@ -117,7 +82,7 @@ pub fn Parser.parse<Value: Copy + Owned>(self, line: Str, dismissed: [Span] = []
   }
 
   // The matches are in order, and a single-valued field is filled at most once.
-  claim search.fit_together(@matchers, result.matches)
+  claim fit_together(@matchers, result.matches)
 
   // Quoted and dismissed words are never claimed.
   claim every word in typed {
@@ -137,7 +102,7 @@ pub fn Parser.parse<Value: Copy + Owned>(self, line: Str, dismissed: [Span] = []
   claim every each in result.matches { not is_dismissed(each.span, dismissed) }
 
   // The title is exactly the unclaimed words, in order.
-  claim result.title == unclaimed(typed, result.matches.map(each => each.span)).join(" ")
+  claim result.title == unclaimed(typed, spans_of(result.matches)).join(" ")
 
   // Each character that was typed, apart from whitespace, is in a word.
   claim every index, char in chars {
@@ -148,27 +113,63 @@ pub fn Parser.parse<Value: Copy + Owned>(self, line: Str, dismissed: [Span] = []
 
   // No compatible set scores higher, of all the matches that are declared and not dismissed.
   claim every rivals: List<Match<Value>> {
-    if search.fit_together(@matchers, rivals) and every each in rivals {
-      search.declares(@matchers, each, typed, tokens) and not is_dismissed(each.span, dismissed)
+    if fit_together(@matchers, rivals) and every each in rivals {
+      declares(@matchers, each, typed, tokens) and not is_dismissed(each.span, dismissed)
     } {
       rivals.sum(each => each.score) <= result.matches.sum(each => each.score)
     }
   }
 
+  // Each match is made of whole words.
+  claim every each in result.matches { words.is_claimable(each.span, typed) }
+
+  // No match scores below 0.
+  claim every each in result.matches { each.score >= 0 }
+
+  // Each match has the value and the score that its field declares. Only its span changes.
+  claim result.matches.size == chosen.size and every at, each in result.matches {
+    declares(@matchers, chosen[at], typed, tokens)
+      and identical(each, Match { ..chosen[at], span: each.span })
+  }
+
+  // Each span grows over just the separators that it's due.
+  claim Surroundings {
+    separators: @separators,
+    words: typed,
+    dismissals: Dismissals.new(dismissed),
+    possible: spans_of(possible_matches(@matchers, typed, Dismissals.new(dismissed))),
+  }.is_widening(spans_of(chosen), spans_of(result.matches))
+
+  // Dismissing a match by its span rules out no other that dismissing its own words wouldn't.
+  claim every at, each in result.matches {
+    every other: Match<Value> {
+      if declares(@matchers, other, typed, tokens) and not is_dismissed(other.span, dismissed) {
+        each.span.overlaps(other.span) == chosen[at].span.overlaps(other.span)
+      }
+    }
+  }
+
+  // With no separators, nothing changes.
+  claim if @separators.is_empty() { identical(result.matches, chosen) }
+
   claim terminates
 
   line_words = words.split(line)
   dismissals = Dismissals.new(dismissed)
-  found = search.possible_matches(@matchers, line_words, dismissals)
-  var matches = search.best_of(@matchers, found)
-  possible = found.map(each => each.span)
-  surroundings = Surroundings { separators: @separators, words: line_words, dismissals, possible }
-  spans = surroundings.widen(matches.map(each => each.span))
-  prove every each in matches { search.declares(@matchers, each, typed, tokens) }
+  possible = possible_matches(@matchers, line_words, dismissals)
+  var matches = best_of(@matchers, possible)
+  surroundings = Surroundings {
+    separators: @separators,
+    words: line_words,
+    dismissals,
+    possible: spans_of(possible),
+  }
+
+  spans = surroundings.widen(spans_of(matches))
+  prove every each in matches { declares(@matchers, each, typed, tokens) }
   prove every other: Match<Value> {
-    if search.declares(@matchers, other, typed, tokens)
-        and not is_dismissed(other.span, dismissed) {
-      possible.has(other.span)
+    if declares(@matchers, other, typed, tokens) and not is_dismissed(other.span, dismissed) {
+      surroundings.possible.has(other.span)
     }
   }
 
@@ -176,3 +177,5 @@ pub fn Parser.parse<Value: Copy + Owned>(self, line: Str, dismissed: [Span] = []
   prove every at, each in matches { each.span == spans[at] }
   Entry { title: title_without(line_words, spans), matches }
 }
+
+fn spans_of<Value>(matches: [Match<Value>]) -> List<Span> { matches.map(each => each.span) }

@@ -33,12 +33,11 @@ pub proof fn dismissing_keeps_values_alike<Value: Copy + Owned>(
       Dismissals.new(from_b),
     )
     prove identical(
-      search.possible_matches(a.matchers, typed, Dismissals.new(from_a)),
-      search.possible_matches(b.matchers, typed, Dismissals.new(from_b)),
+      possible_matches(a.matchers, typed, Dismissals.new(from_a)),
+      possible_matches(b.matchers, typed, Dismissals.new(from_b)),
     )
     prove every each: Match<Value> {
-      search.declares(a.matchers, each, typed, tokens)
-        == search.declares(b.matchers, each, typed, tokens)
+      declares(a.matchers, each, typed, tokens) == declares(b.matchers, each, typed, tokens)
     }
   }
 }
@@ -50,7 +49,7 @@ spec fn Parser.rule_out_alike(
   others: [Span],
 ) -> Bool {
   every each: Match<Value> {
-    if search.declares(@matchers, each, line_words, tokens_of(line_words)) {
+    if declares(@matchers, each, line_words, tokens_of(line_words)) {
       is_dismissed(each.span, some_spans) == is_dismissed(each.span, others)
     }
   }
