@@ -6,6 +6,11 @@ pub fn is_trailing(char: Char) -> Bool {
   char is '.' | ',' | ';' | ':' | '!' | '?' | '…' | ')' | ']'
 }
 
+pub fn is_quotation_mark(char: Char) -> Bool {
+  char is '"' | '“' | '”' | '„' | '«' | '»' | '‹' | '›' | '「' | '」' | '『' | '』'
+    or char is '\'' | '‘' | '’' | '‚'
+}
+
 // Where a word has a bracket and its partner.
 pub data Brackets { opening: Size, closing: Size }
 

@@ -10,7 +10,7 @@ import ./field { Matcher }
 import ./hint
 import ./pattern
 import ./phrase
-import ./quotes
+import ./quote_rules { is_in_quotes }
 import ./search { best_of, declares, fit_together, possible_matches }
 import ./separators { Surroundings }
 import ./span
@@ -93,7 +93,7 @@ pub fn Parser.parse<Value: Copy + Owned>(self, line: Str, dismissed: [Span] = []
 
   // That includes what's plainly in quotes, judging by the line alone.
   claim every index, char in chars {
-    if quotes.is_in_quotes(chars, index) and not char.is_space() {
+    if is_in_quotes(chars, index) and not char.is_space() {
       every each in result.matches { not words.has_char(each.span, chars, index) }
     }
   }

@@ -265,11 +265,11 @@ test "every short line is quoted as the model says" {
   }
 }
 
-const marks = "aé1½ \u{a0}#:–—\u{301}\"“”„«»‹›「」『』'‘’‚".char_list()
-type Mark = Size where it < marks.size
+const keyboard = "aé1½ \u{a0}#:–—\u{301}\"“”„«»‹›「」『』'‘’‚".char_list()
+type Key = Size where it < keyboard.size
 
-test "a long line is quoted as the model says" (picks: List<Mark>) {
-  chars = picks.map(pick => marks[pick])
+test "a long line is quoted as the model says" (picks: List<Key>) {
+  chars = picks.map(pick => keyboard[pick])
   expect quoted_chars(chars) == model(chars)
 }
 

@@ -35,12 +35,16 @@ pub fn model(chars: [Char]) -> List<Bool> {
   at = 0
   while at < chars.size {
     is_spent = earlier.any(((first, last)) => first <= at <= last)
-      and not follows_gap(chars, at)
+      and not has_space_before(chars, at)
       and (chars.get(at + 1) else ' ') is ' ' | '\u{a0}' | ':'
-    has_closed = closings.has(at) and not begins_word(chars, at)
+    has_closed = closings.has(at) and not has_space_only_before(chars, at)
     end = if is_spent or has_closed { none } else { end_of_single(chars, at) }
     if end is some(last) { quotations.push((at, last)) }
-    at = if end is some(last) and begins_word(chars, last) { last } else { (end else at) + 1 }
+    at = if end is some(last) and has_space_only_before(chars, last) {
+      last
+    } else {
+      (end else at) + 1
+    }
   }
 
   List.filled_by(chars.size, index => quotations.any(((first, last)) => first <= index <= last))
@@ -50,15 +54,15 @@ pub fn model(chars: [Char]) -> List<Bool> {
 fn end_of_double(chars: [Char], first: Size, edit closings: List<Size>) -> Size? {
   opening = "{chars[first]}"
   if not `"“„«‹「『”»›‚`.contains(opening) { return none }
-  if "”»›‚".contains(opening) and not fronts_word(chars, first) { return none }
+  if "”»›‚".contains(opening) and not is_at_front(chars, first) { return none }
   follows_number = chars.get(first - 1) is some('1' | '½')
-  if opening == `"` and follows_number and not is_in_word(chars.get(first + 1)) { return none }
+  if opening == `"` and follows_number and not is_wordy(chars.get(first + 1)) { return none }
 
   var at = first + 1
   while at < chars.size {
     mark = "{chars[at]}"
-    is_opening = `"“”«»‹›`.contains(mark) and fronts_word(chars, at)
-    is_apostrophe = mark == "‘" and is_in_word(chars.get(at + 1))
+    is_opening = `"“”«»‹›`.contains(mark) and is_at_front(chars, at)
+    is_apostrophe = mark == "‘" and is_wordy(chars.get(at + 1))
     is_paired = Pair.all.any(each => each.opening == opening and each.closing == mark)
     if is_paired and not is_opening and not is_apostrophe {
       closings.push(at)
@@ -73,24 +77,24 @@ fn end_of_double(chars: [Char], first: Size, edit closings: List<Size>) -> Size?
 
 fn end_of_single(chars: [Char], first: Size) -> Size? {
   before = chars[..first].filter(char => char != '\u{301}')
-  if chars[first] is not '\'' | '‘' or is_in_word(before.last()) { return none }
+  if chars[first] is not '\'' | '‘' or is_wordy(before.last()) { return none }
   for at in first + 1..chars.size {
-    if chars[at] is '\'' | '’' and not is_in_word(chars.get(at + 1)) { return at }
+    if chars[at] is '\'' | '’' and not is_wordy(chars.get(at + 1)) { return at }
   }
 
   none
 }
 
 fn end_of_nest(chars: [Char], first: Size) -> Size? {
-  if chars[first] is not '\'' | '‘' or not fronts_word(chars, first) { return none }
+  if chars[first] is not '\'' | '‘' or not is_at_front(chars, first) { return none }
 
   var depth = 0
   for at in first..chars.size {
-    if chars[at] is '\'' | '‘' and fronts_word(chars, at) {
+    if chars[at] is '\'' | '‘' and is_at_front(chars, at) {
       depth += 1
     } else if chars[at] is '\'' | '’'
-        and not follows_gap(chars, at)
-        and not is_in_word(chars.get(at + 1)) {
+        and not has_space_before(chars, at)
+        and not is_wordy(chars.get(at + 1)) {
       depth -= 1
     }
 
@@ -100,21 +104,21 @@ fn end_of_nest(chars: [Char], first: Size) -> Size? {
   none
 }
 
-fn follows_gap(chars: [Char], at: Size) -> Bool { at == 0 or chars[at - 1] is ' ' | '\u{a0}' }
+fn has_space_before(chars: [Char], at: Size) -> Bool { at == 0 or chars[at - 1] is ' ' | '\u{a0}' }
 
-fn begins_word(chars: [Char], at: Size) -> Bool {
-  follows_gap(chars, at) and (chars.get(at + 1) else ' ') is not ' ' | '\u{a0}'
+fn has_space_only_before(chars: [Char], at: Size) -> Bool {
+  has_space_before(chars, at) and (chars.get(at + 1) else ' ') is not ' ' | '\u{a0}'
 }
 
-fn fronts_word(chars: [Char], at: Size) -> Bool {
-  if follows_gap(chars, at) {
+fn is_at_front(chars: [Char], at: Size) -> Bool {
+  if has_space_before(chars, at) {
     return (chars[at + 1..].filter(char => char != ':').first() else ' ') is not ' ' | '\u{a0}'
   }
 
   before = "{chars[at - 1]}"
   follows_quote = Pair.all.any(each => each.opening == before or each.closing == before)
-  is_in_word(chars.get(at + 1))
-    and (":–—".contains(before) or (follows_quote and fronts_word(chars, at - 1)))
+  is_wordy(chars.get(at + 1))
+    and (":–—".contains(before) or (follows_quote and is_at_front(chars, at - 1)))
 }
 
-fn is_in_word(char: Char?) -> Bool { char is some('a' | 'é' | '1') }
+fn is_wordy(char: Char?) -> Bool { char is some('a' | 'é' | '1') }
