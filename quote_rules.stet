@@ -40,35 +40,40 @@ pub spec fn is_in_quotes(chars: [Char], at: Size) -> Bool {
   at < chars.size and (is_in_double_quotes(chars, at) or is_in_single_quotes(chars, at))
 }
 
-// The first case is the rule. The others say what a writer can count on without knowing it, and
-// leave out the marks that might mean something else, such as a " after a digit.
+// The first case is the rule, and the second is what a writer can count on without knowing it.
 pub spec fn is_in_double_quotes(chars: [Char], at: Size) -> Bool {
-  before = chars[..min(at, chars.size)]
-  open_before(chars, at).size > 0
-    or (before.count_of('"') % 2 == 1 and not may_have_inches(before))
-    or (is_unclosed(before, '“', '”') and not before.has('„'))
-    or follows_opening(chars, at, '"', '"')
-    or follows_opening(chars, at, '“', '”')
-    or follows_opening(chars, at, '”', '”')
-    or follows_opening(chars, at, '«', '»')
-    or follows_opening(chars, at, '»', '«')
-    or follows_opening(chars, at, '‹', '›')
-    or follows_opening(chars, at, '›', '‹')
-    or follows_opening(chars, at, '‚', '‘')
-    or follows_low_mark(chars, at)
-    or follows_angle(chars, at, '«', '»')
-    or follows_angle(chars, at, '‹', '›')
-    or is_unclosed(before, '「', '」')
-    or is_unclosed(before, '『', '』')
+  open_before(chars, at).size > 0 or any opening: Char { is_plainly_open(chars, at, opening) }
 }
 
-pub spec fn may_have_inches(chars: [Char]) -> Bool {
+// Whether a writer can count on a quotation with this opening mark being open just before `at`. It
+// leaves out the marks that might mean something else, such as a " after a digit.
+spec fn is_plainly_open(chars: [Char], at: Size, opening: Char) -> Bool {
+  before = chars[..min(at, chars.size)]
+  match opening {
+    '"' => follows_opening(chars, at, '"', '"')
+      or (before.count_of('"') % 2 == 1 and not may_have_inches(before))
+    '“' => follows_opening(chars, at, '“', '”')
+      or (is_unclosed(before, '“', '”') and not before.has('„'))
+    '”' => follows_opening(chars, at, '”', '”')
+    '„' => follows_low_mark(chars, at)
+    '‚' => follows_opening(chars, at, '‚', '‘')
+    '«' => follows_opening(chars, at, '«', '»') or follows_angle(chars, at, '«', '»')
+    '»' => follows_opening(chars, at, '»', '«')
+    '‹' => follows_opening(chars, at, '‹', '›') or follows_angle(chars, at, '‹', '›')
+    '›' => follows_opening(chars, at, '›', '‹')
+    '「' => is_unclosed(before, '「', '」')
+    '『' => is_unclosed(before, '『', '』')
+    else => false
+  }
+}
+
+spec fn may_have_inches(chars: [Char]) -> Bool {
   any at in 1..chars.size { chars[at] == '"' and follows_number(chars, at) }
 }
 
 // Whether the opening mark stood plainly at the front of a word, and there's been no closing mark
 // since. No quotation that was open by then can change what that means.
-pub spec fn follows_opening(chars: [Char], at: Size, opening: Char, closing: Char) -> Bool {
+spec fn follows_opening(chars: [Char], at: Size, opening: Char, closing: Char) -> Bool {
   at <= chars.size and any first in 0..at {
     chars[first] == opening
       and is_plainly_at_front(chars, first)
@@ -96,7 +101,7 @@ spec fn has_space_only_before(chars: [Char], at: Size) -> Bool {
 }
 
 // Whether there's an opening mark that closed nothing itself, and no closing mark since.
-pub spec fn follows_angle(chars: [Char], at: Size, opening: Char, closing: Char) -> Bool {
+spec fn follows_angle(chars: [Char], at: Size, opening: Char, closing: Char) -> Bool {
   at <= chars.size and any first in 0..at {
     chars[first] == opening
       and not ends_quotation(chars, first, open_before(chars, first))
@@ -105,7 +110,7 @@ pub spec fn follows_angle(chars: [Char], at: Size, opening: Char, closing: Char)
 }
 
 // Whether there's a „, and since then no “, nor a ” that closed a quotation.
-pub spec fn follows_low_mark(chars: [Char], at: Size) -> Bool {
+spec fn follows_low_mark(chars: [Char], at: Size) -> Bool {
   at <= chars.size and any first in 0..at {
     chars[first] == '„' and every index in first + 1..at {
       chars[index] != '“'
@@ -170,7 +175,7 @@ spec fn precedes_wordy(chars: [Char], at: Size) -> Bool {
 }
 
 // Whether the last of these two marks in the text is the opening one.
-pub spec fn is_unclosed(chars: [Char], opening: Char, closing: Char) -> Bool {
+spec fn is_unclosed(chars: [Char], opening: Char, closing: Char) -> Bool {
   if chars.size == 0 { return false }
   last = chars[chars.size - 1]
   last == opening or (last != closing and is_unclosed(chars[..chars.size - 1], opening, closing))
@@ -192,4 +197,25 @@ pub spec fn opens_single(chars: [Char], at: Size) -> Bool {
 
 pub spec fn closes_single(chars: [Char], at: Size) -> Bool {
   at < chars.size and chars[at] is '\'' | '’' and not precedes_wordy(chars, at)
+}
+
+// The rule keeps open each quotation that a writer can count on.
+pub proof fn plain_quotations_are_open(chars: [Char], at: Size) {
+  require at <= chars.size
+
+  spec open = open_before(chars, at)
+
+  claim every opening: Char {
+    if is_plainly_open(chars, at, opening) { open.has(opening) }
+  }
+
+  // The induction needs these two, for “ and for ".
+  claim chars[..at].has('„') or not open.has('„')
+  claim if not may_have_inches(chars[..at]) {
+    open.count_of('"') % 2 == chars[..at].count_of('"') % 2
+  }
+
+  decreases at
+
+  if at > 0 { plain_quotations_are_open(chars, at - 1) }
 }

@@ -2,9 +2,9 @@
 
 import ./marks
 import ./quote_rules {
-  closes_single, follows_angle, follows_low_mark, follows_mark, follows_opening,
-  follows_single_mark, is_in_double_quotes, is_in_quotes, is_in_single_quotes, is_unclosed,
-  may_have_inches, only_after_a_mark, only_in_quotations, open_before, opens_single,
+  closes_single, follows_mark, follows_single_mark, is_in_double_quotes, is_in_quotes,
+  is_in_single_quotes, only_after_a_mark, only_in_quotations, open_before, opens_single,
+  plain_quotations_are_open,
 }
 
 // Says of each character whether it's quoted. The quotation marks themselves count as quoted.
@@ -62,26 +62,9 @@ fn mark_double_quotes(chars: [Char], edit is_quoted: [Bool]) -> List<Bool> {
 
     invariant open == open_before(chars, at)
     invariant if only_in_quotations(chars, old is_quoted) { only_in_quotations(chars, is_quoted) }
-    invariant if is_unclosed(chars[..at], '「', '」') { open.has('「') }
-    invariant if is_unclosed(chars[..at], '『', '』') { open.has('『') }
-    invariant if follows_low_mark(chars, at) { open.has('„') }
-    invariant chars[..at].has('„') or not open.has('„')
-    invariant if is_unclosed(chars[..at], '“', '”') and not chars[..at].has('„') { open.has('“') }
-    invariant if follows_angle(chars, at, '«', '»') { open.has('«') }
-    invariant if follows_angle(chars, at, '‹', '›') { open.has('‹') }
-    invariant if follows_opening(chars, at, '"', '"') { open.has('"') }
-    invariant if follows_opening(chars, at, '“', '”') { open.has('“') }
-    invariant if follows_opening(chars, at, '”', '”') { open.has('”') }
-    invariant if follows_opening(chars, at, '«', '»') { open.has('«') }
-    invariant if follows_opening(chars, at, '»', '«') { open.has('»') }
-    invariant if follows_opening(chars, at, '‹', '›') { open.has('‹') }
-    invariant if follows_opening(chars, at, '›', '‹') { open.has('›') }
-    invariant if follows_opening(chars, at, '‚', '‘') { open.has('‚') }
     invariant if not open.is_empty() { follows_mark(chars, at) }
-    invariant if not may_have_inches(chars[..at]) {
-      open.count_of('"') % 2 == chars[..at].count_of('"') % 2
-    }
 
+    proof plain_quotations_are_open(chars, at)
     if open.last() is some(opening) and are_paired(opening, char) and can_close(chars, at) {
       is_quoted[at] = true
       has_closed[at] = true
