@@ -19,6 +19,9 @@ pub fn quoted_chars(chars: [Char]) -> List<Bool> {
   // A quotation reaches no further than its closing mark.
   claim only_in_quotations(chars, result)
 
+  // Each pass only adds to what's quoted, and the first two could go in either order. The third has
+  // to be last, since it mustn't open a pair at a mark that has just closed one of their
+  // quotations.
   var is_quoted = List.filled(chars.size, false)
   mark_nested_single_quotes(chars, edit is_quoted)
   has_closed = mark_double_quotes(chars, edit is_quoted)
