@@ -1,10 +1,13 @@
 # quickentry
 
-A Stet package that pulls typed fields out of one casually written line, such as
-`lunch with Sam 12 at noon #work`. You declare the fields. It finds all their matches, picks the
-highest-scoring set that doesn't overlap, and leaves the rest as a title.
+quickentry is a Stet package for the one box in which a task list, an expense tracker or a calendar takes
+a line such as `lunch with Sam 12 at noon #work`. You declare a few fields. It finds all their matches,
+picks the highest-scoring set that doesn't overlap, and gives you their typed values. The rest of the
+line becomes the title.
 
-Add it with `stet add PATH/TO/THIS/FOLDER local/quickentry`, and then:
+## Parsing a line
+In your project, run `stet add PATH/TO/THIS/FOLDER local/quickentry`. Save this program as
+src/main.stet, and run it with `stet run src/main.stet`.
 
 ```stet
 import local/quickentry { Field, Parser, Phrase }
@@ -45,10 +48,14 @@ tag("work") from #work
 lunch with Sam at noon
 ```
 
-demo/main.stet is a larger start, with days, times and money. Build it with
+Each match has its `field`'s name, its `value`, its `score` and its `span`, which counts bytes of UTF-8.
+
+demo/main.stet is a larger example, with days, times and money. Build it with
 `stet build demo/main.stet -o tmp/demo`, and run `tmp/demo 'taxi tomorrow 7:30 pm for $18.50'`.
 
 ## Fields
+A field needs the first four of these members, and the rest are optional.
+
 | Member | Meaning |
 |-|-|
 | `name` | Given back in each of its matches. No two fields may share one. |
@@ -59,16 +66,14 @@ demo/main.stet is a larger start, with days, times and money. Build it with
 | `cue_score` | What a cue adds to the score. The default is 1. |
 | `needs_cue` | If true, the field matches only after a cue. |
 | `can_repeat` | If true, a line can have several. The default is single-valued. |
-| `rating` | Optional. A function that gives a match points, from its `Phrase` and its value. |
+| `rating` | A function that gives a match points, from its `Phrase` and its value. |
 | `hints` | Patterns that give a match points if they read the words beside its value. |
 
 A `Phrase` has the index of the `pattern` that matched, the `cue` and the `words` in lower case, and
 the placeholders' `captures`. `Parser.new` fails with a `FieldError` for a mistake in a declaration.
 
 ## Patterns
-A pattern is one or more words, and matches whole words in upper or lower case. That goes
-character by character and follows no one language, so `ß` doesn't match `SS`, nor the Turkish `ı`
-an `I`. List both spellings, as in `dreißig|dreissig` and `yarın|yarin`.
+A pattern is one or more words, and matches whole words in upper or lower case.
 
 | Write | To match |
 |-|-|
@@ -85,18 +90,33 @@ Brackets and sentence punctuation around a match are ignored, so `noon` matches 
 match, punctuation has to be in the pattern, so `May, 5` doesn't match `<letters> <digits>`. A cue is
 part of its match, so in `at (noon)` only `(noon)` matches, and `at` stays in the title.
 
-A value keeps its own brackets. Within a word, a `)` or `]` pairs with the nearest open bracket of its
-kind before it. If one of a pair would be ignored and the other wouldn't, neither is, nor is anything
-between them. So `#<text>` captures `f(x)` from `(#f(x)),`, and `<text>` captures all of `[WIP]fix`, but
-just `a` from `(a)`.
+A value keeps its own brackets, so `#<text>` captures `f(x)` from `(#f(x)),`. Within a word, a `)` or `]`
+pairs with the nearest open bracket of its kind before it. If only one of a pair would be ignored, neither
+is, nor is anything between them. So `<text>` captures all of `[WIP]fix`, but just `a` from `(a)`.
 
-Where a pattern's literal text reads both brackets of a pair, `<text>` may capture any punctuation
-between them, so `[<text>]` captures `Yahoo!` from `[Yahoo!]`. Both rules hold only within one word, so
-`[<text> <text>]` doesn't match `[Yahoo Inc.]`. Where a word's brackets cross, the pattern's pair has to be
-around all of that word's placeholders, so `<text>(<text>)` misses `[(a]b!)`.
+A placeholder captures no ignored punctuation, unless the pattern has its own brackets. Where its literal
+text reads both brackets of a pair, `<text>` may capture anything between them, so `[<text>]` captures
+`Yahoo!` from `[Yahoo!]`.
 
 A word is read by the first of its spellings that fits, even if the converter refuses that reading.
 To have each one tried, use separate patterns: `["#<text>", "<text>"]` and not `["#<text>|<text>"]`.
+
+## Quotes and dismissals
+A user can keep words in the title by quoting them, as in `watch "High Noon" at 8`. No field gets a word
+that's in one of these pairs of marks:
+
+`"…"` `“…”` `”…”` `„…“` `„…”` `«…»` `»…«` `「…」` `『…』` `‹…›` `›…‹` `‚…‘` `'…'` `‘…’`
+
+Quotations may nest. One that's never closed runs to the end of the line, unless it began with `'` or `‘`.
+
+A user can also dismiss a match. Parse the line again with its span in `dismissed`, as the first example
+does, and no field gets a word that overlaps that span. No match runs across a dismissed space either, so
+if only the space in `at noon` is dismissed, `noon` matches without its cue.
+
+As the user goes on typing, keep the dismissals on their text with
+`dismissed.filter_map(span => span.after_edit(replaced, new_size))`, where `replaced` is the span
+that the edit replaced and `new_size` is the size of what went in. Text that's typed inside a dismissed
+span joins it, and text that's typed at its edge doesn't.
 
 ## Ratings and hints
 A match's score is its field's `score`, plus `cue_score` if it takes a cue, plus its rating and the
@@ -195,19 +215,27 @@ A match's span grows to cover what it takes, so dismissing the match puts its se
 title. Its phrase, value and score don't change. To patterns, cues and hints, a separator is a word
 like any other, so the cue `at` doesn't reach `noon` in `at - noon`.
 
-## Quotes and dismissals
-No field gets a word that overlaps a span in `dismissed`, or that's in one of these pairs of marks:
+## Limits
+### Patterns
+- Case is matched character by character and follows no one language, so `ß` doesn't match `SS`, nor the
+  Turkish `ı` an `I`. List both spellings, as in `dreißig|dreissig` and `yarın|yarin`.
+- Keyboards type some things in two ways, which don't match each other. List both `o'clock` and `o’clock`,
+  and list an emoji both with and without U+FE0F after it.
+- Other scripts' punctuation, such as `。` and `，`, isn't ignored, so it joins a tag. `#<text>` captures
+  `仕事。` from `#仕事。`.
+- Brackets pair only within one word, so `[<text> <text>]` doesn't match `[Yahoo Inc.]`.
+- Where a word's brackets cross, a pattern's own pair frees punctuation only if all of that word's
+  placeholders are inside it. So `<text>(<text>)` misses `[(a]b!)`.
 
-`"…"` `“…”` `”…”` `„…“` `„…”` `«…»` `»…«` `「…」` `『…』` `‹…›` `›…‹` `‚…‘` `'…'` `‘…’`
+### Dismissals
+- An edit that replaces all of a dismissed word, as autocorrect does, ends the dismissal.
+- What's left of a partly replaced dismissal stays dismissed. If the user dismisses `7:30 pm` and types
+  `8:15` over `7:30`, a field can take `8:15`, but not the `pm`.
 
-No match runs across a dismissed space either, so if only the space in `at noon` is dismissed, `noon`
-matches without its cue.
-
-Quotations may nest. One that's never closed runs to the end of the line, unless it began with `'` or
-`‘`. Mixed marks, as in `“…"`, don't pair. A mark that could mean two things is read by simple rules,
-which NOTES.md gives. Most ask whether it's at the front of a word, as it is after a space or an opening
-bracket. If a letter or digit comes next, it also is after a `:`, `–`, `—` or a mark that's at the front
-itself, as in `"Re:"the noon show" tickets"` and `»›Faust‹ lesen«`. These limits remain:
+### Quotation marks
+A mark that could mean two things is read by simple rules, which NOTES.md gives. Most ask whether it's at
+the front of a word, as it is after a space or an opening bracket. They can miss what the writer meant:
+- Mixed marks, as in `“…"`, don't pair.
 - An apostrophe or an inch mark can end a quotation early, so a field can take `noon` from
   `'the kids' noon party'` or `"a 27" noon show"`. So can the first `‘` in `‚see ‘#1’ noon show‘`,
   since no letter or digit follows it.
@@ -216,6 +244,7 @@ itself, as in `"Re:"the noon show" tickets"` and `»›Faust‹ lesen«`. These 
 - `”`, `»`, `›` and `‚` open a quotation only at the front of a word. So `Home » Settings` and `27”` open
   nothing, but nor does the first mark in `see-”the noon show”` or `» the noon show «`, or the second
   in `»›#1‹ lesen«`. The `«` or `‹` that was meant to close such a mark opens a quotation.
+- For the same reason, `»… und noon kam«` and `*»a noon b«*` aren't quoted.
 - An inner quotation that isn't at the front of a word can end the outer one, so a field can take `noon`
   from `"Re:"#1 noon x" y"`, `"Re-"the noon show" y"` or `"""a x" noon y" z"`.
 - None of `" “ ” « » ‹ ›` closes a quotation from the front of a word. So `"Re:"x` and `""x` are left
@@ -226,11 +255,13 @@ itself, as in `"Re:"the noon show" tickets"` and `»›Faust‹ lesen«`. These 
 - Two apostrophes can pair up, even across the end of a quotation. So all of
   `«'til noon» at 5 with James'` stays in the title.
 
-Spans count bytes of UTF-8. As the user goes on typing, keep the dismissals on their text with
-`dismissed.filter_map(span => span.after_edit(replaced, new_size))`, where `replaced` is the span
-that the edit replaced and `new_size` is the size of what went in.
+### The demo
+The demo is only a start, and misreads these with no warning:
+- It reads `$1.200` as 1.20, and `$1 200` as 1.00.
+- It reads `at 5 p.m` as 5:00, `at 7 pm🎉` as 7:00, and `at 10 Downing St` as 10:00.
+- It knows no ranges, so it reads `9 - 10 am` as the amount 9.00 and the time 10:00.
 
-## Cost
+### Cost
 There's no limit on the work, and the answer is always exact. Time and memory grow roughly in step
 with the line plus the number of dismissals, with or without hints and separators, but can double
 with each single-valued field that has several matches in the line. An everyday line takes about
@@ -302,20 +333,37 @@ what the writer meant, as the limits above show.
   is dismissed exactly if the span goes on at both sides of the edit.
 
 ## What's only tested
-- **What one pattern reads at one place.** The proofs take that as given, so its syntax,
-  placeholders, case, accents, punctuation and brackets rest on examples, and on a backtracking model of a word.
-  That includes which punctuation stops a hint. The proofs about quotes also take the lists of ignored
+- **What one pattern reads at one place is taken as given by the proofs.** So its syntax, placeholders,
+  case, accents, punctuation and brackets rest on examples, and on a backtracking model of a word. That
+  includes which punctuation stops a hint. The proofs about quotes also take the lists of ignored
   punctuation and of quotation marks as given.
-- **Which single marks pair up,** as in the part of a quotation that follows a nested one, and that
-  no other text between single marks is quoted. All quoting is compared with a model, on every short
-  line of a few alphabets and on generated long ones, and with what a generated line's writer meant.
-- **That a quotation keeps its own spacing** in the title.
-- **Ties.** The whole parser is compared with a model that tries every reading of a line, with
-  placeholders, several cues, converters that refuse, ratings, hints, separators, punctuation, quotes
-  and dismissals.
-- **Which declarations `Parser.new` accepts.**
-- **The demo's times and amounts,** how it weighs them, and its list of separators.
-- **That `parse` doesn't panic,** however large a score is. Some of its indexes and sums are checked as
-  it runs. A panic in a function of yours passes through it.
-- **Cost.** test/large.stet parses very large lines, and fails if dismissals slow one tenfold, or if
-  with hints, separators or nested brackets ten times the line takes fifty times as long.
+- **Which single marks pair up is mostly tested.** That covers the part of a quotation that follows a nested
+  one, and that no other text between single marks is quoted. All quoting is compared with a model, on
+  every short line of a few alphabets and on generated long ones, and with what a generated line's writer
+  meant.
+- **Ties are tested against a model** of the whole parser, which tries every reading of a line. It has
+  placeholders, several cues, converters that refuse, ratings, hints, separators, punctuation, quotes and
+  dismissals.
+- **`parse` isn't proved never to panic,** though it's tested with the largest scores. Some of its indexes
+  and sums are checked as it runs. A panic in a function of yours passes through it.
+- **Cost is measured.** test/large.stet parses very large lines, and fails if dismissals slow one tenfold,
+  or if with hints, separators or nested brackets ten times the line takes fifty times as long.
+- **Examples cover the rest.** They show that a quotation keeps its own spacing in the title, which
+  declarations `Parser.new` accepts, and how the demo reads and weighs times, amounts and separators.
+
+To check it all, run `stet prove --thorough`, and then `stet test --thorough --scripts`.
+
+## Finding your way in the code
+`parse` is in quickentry.stet, which is all that an importer sees. It goes through these steps:
+
+| Step | Files |
+|-|-|
+| Find what's quoted | quotes.stet and marks.stet, with their spec in quote_rules.stet |
+| Split the line into words, and prepare them | words.stet, token.stet |
+| Read a pattern at one place | pattern.stet, spelling.stet |
+| Find and score one field's matches | field.stet, hint.stet |
+| Drop the dismissed matches, and choose among the rest | search.stet, dismissals.stet, selection.stet |
+| Take separators, and make the title | separators.stet, title.stet |
+
+A module's tests are beside it. tests/ has those of scores and separators, and the models of quotations
+and of the whole parser.
