@@ -175,6 +175,7 @@ pub fn Parser.parse<Value: Copy + Owned>(self, line: Str, dismissed: [Span] = []
 
   for at, span in spans { matches[at].span = span }
   prove every at, each in matches { each.span == spans[at] }
+  prove matches.sum(each => each.score) == chosen.sum(each => each.score)
   Entry { title: title_without(line_words, spans), matches }
 }
 
