@@ -166,6 +166,8 @@ pub fn Parser.parse<Value: Copy + Owned>(self, line: Str, dismissed: [Span] = []
   }
 
   spans = surroundings.widen(spans_of(matches))
+
+  // Each chosen match is declared, and each declared one is possible unless it's dismissed.
   prove every each in matches { declares(@matchers, each, typed, tokens) }
   prove every other: Match<Value> {
     if declares(@matchers, other, typed, tokens) and not is_dismissed(other.span, dismissed) {
@@ -174,7 +176,11 @@ pub fn Parser.parse<Value: Copy + Owned>(self, line: Str, dismissed: [Span] = []
   }
 
   for at, span in spans { matches[at].span = span }
+
+  // Only the spans have changed.
   prove every at, each in matches { each.span == spans[at] }
+
+  // Without this step, proving that no set scores higher takes a long search.
   prove matches.sum(each => each.score) == chosen.sum(each => each.score)
   Entry { title: title_without(line_words, spans), matches }
 }
